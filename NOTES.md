@@ -1,0 +1,17 @@
+# Notes
+
+## Open questions
+- **Is a goal that a replay moves to another frame the same goal?** Here it isn't: the old one is canceled, and a new one is tentative. A caller that wants one unbroken cheer can pair them up.
+- **What happens when a player leaves?** The spec says that the world waits, so it waits for ever, and says for whom. Playing on would need the others to agree on that player's last input, which is a job for whoever has the sockets.
+- **When does a match end?** Never, as far as the library knows. The clients agree on a last frame or a confirmed score.
+
+## Rules that must always hold
+1. We all see the same confirmed frames, whatever order our inputs arrived in.
+2. A goal is confirmed once, and only when every input up to it is known.
+3. The game waits when it would outrun its saved history, and at no other time.
+4. My buttons act on the very next frame, and a wrong guess about a friend's leaves no trace once the real ones arrive.
+5. Every effect that I'm told to start is confirmed or canceled by the time its frame is confirmed, and never both.
+6. An input that was accepted is never lost or changed.
+7. If our games agree then so do our checksums, and if they don't, the checksums show it.
+
+## Other rules
