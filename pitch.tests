@@ -1,0 +1,69 @@
+fn after_running(take player: Player, buttons: Buttons, frames: Size) -> Player {
+  for _ in 0..frames { player = player.run(buttons) }
+  player
+}
+
+test "a player moves at once, reaches full speed, and stops when let go" {
+  expect Player {}.run(button_right).body == Body { x: 30, dx: 30 }
+  running = after_running(Player {}, button_up, 20)
+  expect running.body.dy == -120
+  expect after_running(running, 0, 20).body.dy == 0
+}
+
+test "running diagonally is no faster" {
+  body = after_running(Player {}, button_left | button_down, 20).body
+  expect (body.dx, body.dy) == (-85, 85)
+}
+
+test "opposite buttons cancel out" {
+  expect Player {}.run(button_left | button_right | button_up | button_down) == Player {}
+}
+
+test "the walls stop a player" {
+  expect after_running(Player {}, button_right | button_up, 300).body
+    == Body { x: 16_000, y: -9_000 }
+}
+
+test "a kick needs the button, and the ball within reach" {
+  expect Player {}.kicks(Body { x: 1_100 }, button_kick)
+  expect not Player {}.kicks(Body { x: 1_101 }, button_kick)
+  expect not Player {}.kicks(Body { x: 1_100 }, button_right)
+}
+
+test "a kick goes away from the player, who can kick again 15 frames later" {
+  var player = Player {}
+  ball = Body { x: -600, y: 800 }
+  expect player.kick(ball) == Push { dx: -240, dy: 320 }
+  expect not after_running(player, 0, 14).kicks(ball, button_kick)
+  expect after_running(player, 0, 15).kicks(ball, button_kick)
+}
+
+test "a ball that's exactly under a player isn't pushed" {
+  var player = Player {}
+  expect player.bump(Body { dx: 50 }) == Push {}
+  expect player.kick(Body {}) == Push {}
+}
+
+test "the ball rebounds from a player only if they touch and are closing" {
+  expect Player {}.bump(Body { x: 800, dx: -100 }) == Push { dx: 150 }
+  expect Player { body: Body { dy: 120 } }.bump(Body { y: 700 }) == Push { dy: 180 }
+  expect Player {}.bump(Body { x: 801, dx: -100 }) == Push {}
+  expect Player {}.bump(Body { x: 800, dx: 100 }) == Push {}
+}
+
+fn roll_freely(ball: Body) -> Roll { roll(ball, [Push {}]) }
+
+test "the ball slows, bounces off walls, and scores once it's past the line between the posts" {
+  expect roll_freely(Body { dx: 64, dy: -1 }) == :rolled(Body { x: 64, y: -1, dx: 63 })
+  expect roll_freely(Body { y: 8_990, dy: 64 }) == :bounced(Body { y: 8_946, dy: -63 })
+  expect roll_freely(Body { x: 15_999, dx: 1 }) == :rolled(Body { x: 16_000 })
+  expect roll_freely(Body { x: 16_000, y: 3_000, dx: 1 }) == :scored(:left)
+  expect roll_freely(Body { x: -16_000, y: -3_000, dx: -1 }) == :scored(:right)
+  expect roll_freely(Body { x: 16_000, y: 3_001, dx: 64 })
+    == :bounced(Body { x: 15_936, y: 3_001, dx: -63 })
+}
+
+test "pushes add up, to the ball's top speed" {
+  expect roll(Body {}, [Push { dx: 400 }, Push { dx: -400 }]) == :rolled(Body {})
+  expect roll(Body {}, [Push { dx: 400 }, Push { dx: 400 }]) == :rolled(Body { x: 600, dx: 590 })
+}
