@@ -15,3 +15,8 @@
 7. If our games agree then so do our checksums, and if they don't, the checksums show it.
 
 ## Other rules
+- Opposite buttons cancel out, and running diagonally is no faster. Walls stop players, and players pass through each other.
+- Holding kick kicks a ball that's within reach, straight away from the player, at most once in 15 frames. A ball that's exactly under a player's center isn't pushed.
+- Kicks and bumps in the same frame add up, to a top speed along each axis, so no seat or team is favored.
+- A goal is scored when the ball's center ends a move past the end line, and between the posts or level with one. Own goals count.
+- After a goal the ball is dead for 60 frames, while the players can still run. Then everyone lines up again.

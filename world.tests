@@ -1,0 +1,64 @@
+import ./pitch { button_down, button_kick, button_left, button_right }
+
+const idle: Row = [0; 4]
+
+fn after(take world: World, row: Row, frames: Size) -> World {
+  for _ in 0..frames { world = world.step(row) }
+  world
+}
+
+test "nothing happens until a button is pressed" {
+  expect after(World { player_count: 4 }, idle, 100) == World { player_count: 4 }
+}
+
+test "a kick is reported for just the frame that it's made in" {
+  kicked = World { player_count: 2, ball: Body { x: 3_000 } }.step([0, button_kick, 0, 0])
+  expect kicked.latest == Happenings { kicks: [false, true, false, false] }
+  expect kicked.ball == Body { x: 2_600, dx: -393 }
+  expect kicked.step(idle).latest == Happenings {}
+}
+
+test "a bounce is reported" {
+  bounced = World { player_count: 2, ball: Body { y: 9_000, dy: 9 } }.step(idle)
+  expect bounced.latest == Happenings { bounce: true }
+}
+
+test "a goal counts once, and a kickoff follows 60 frames later" {
+  scored = World { player_count: 4, ball: Body { x: -15_900, dx: -200 } }.step(idle)
+  expect scored.latest == Happenings { goal: :right } and scored.score == Score { right: 1 }
+
+  celebrating = after(scored, [button_down; 4], 59)
+  expect celebrating.ball == Body { x: -16_000 } and celebrating.players[0].body.y > 0
+  expect celebrating.step(idle)
+    == World { player_count: 4, score: Score { right: 1 }, latest: Happenings { kickoff: true } }
+}
+
+test "an empty seat doesn't move, kick or block" {
+  shot = World { player_count: 3, ball: Body { x: 9_000, dx: 400 } }
+  ended = after(shot, [0, 0, 0, button_left | button_kick], 30)
+  expect ended.score == Score { left: 1 } and ended.players == lineup
+  expect after(World { ..shot, player_count: 4 }, idle, 30).score == Score {}
+}
+
+fn mirrored_body(body: Body) -> Body { Body { ..body, x: -body.x, dx: -body.dx } }
+
+fn mirrored_buttons(buttons: Buttons) -> Buttons {
+  both = button_left | button_right
+  if (buttons & both) == 0 or (buttons & both) == both { buttons } else { buttons ^ both }
+}
+
+test "neither team is favored" (ball: Body, rows: List<Row>) {
+  var world = World { player_count: 4, ball }
+  var mirror = World { player_count: 4, ball: mirrored_body(ball) }
+  for row in rows {
+    var swapped = idle
+    for seat in 0..4 { swapped[seat ^ 1] = mirrored_buttons(row[seat]) }
+    (world, mirror) = (after(world, row, 20), after(mirror, swapped, 20))
+
+    expect mirror.ball == mirrored_body(world.ball)
+    expect mirror.score == Score { left: world.score.right, right: world.score.left }
+    for seat in 0..4 {
+      expect mirror.players[seat ^ 1].body == mirrored_body(world.players[seat].body)
+    }
+  }
+}
