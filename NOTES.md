@@ -20,3 +20,4 @@
 - Kicks and bumps in the same frame add up, to a top speed along each axis, so no seat or team is favored.
 - A goal is scored when the ball's center ends a move past the end line, and between the posts or level with one. Own goals count.
 - After a goal the ball is dead for 60 frames, while the players can still run. Then everyone lines up again.
+- The first input to arrive for a player and frame stands. A friend who sends different buttons to different clients is caught by the checksums.

@@ -2,4 +2,4 @@
 
 must only panic explicitly
 
-import ./world
+import ./inputs

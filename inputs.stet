@@ -1,0 +1,123 @@
+// Keeps the inputs that have arrived, and puts them in order.
+
+import ./pitch { Buttons }
+import ./world { PlayerCount, Row, Seat, max_players }
+
+// The buttons that one player held during one frame. Frames are numbered from 0.
+pub data Input { frame: Size, player: Seat, buttons: Buttons }
+
+// Why an input was refused.
+pub type BadInput =
+  // The match has too few players to have this one.
+  | no_such_player
+  // Other buttons have already been accepted for this player and frame.
+  | conflict
+
+BadInput is Shown {
+  fn text(self) -> Text {
+    match self {
+      :no_such_player => "that player isn't in this match"
+      :conflict => "that player already has different buttons for that frame"
+    }
+  }
+}
+
+type Early = Map<(Size, Seat), Buttons>
+
+pub type InputLog {
+  pub readonly player_count: PlayerCount,
+  // A row for each frame before the first one that lacks an input.
+  pub readonly complete: List<Row> = [],
+  // The inputs for later frames.
+  early: Early = Map(),
+}
+  claim every row in @complete {
+    every seat in @player_count..max_players { row[seat] == 0 }
+  }
+  claim any seat in 0..@player_count { not @early.has((@complete.size, seat)) }
+
+pub fn InputLog.new(player_count: PlayerCount) -> InputLog { InputLog { player_count } }
+
+pub fn InputLog.get(self, frame: Size, seat: Seat) -> Buttons? {
+  if seat < @player_count { look_up(@complete, @early, frame, seat) } else { none }
+}
+
+fn look_up(complete: [Row], early: Early, frame: Size, seat: Seat) -> Buttons? {
+  if frame < complete.size { complete[frame][seat] } else { early.get((frame, seat)) }
+}
+
+pub fn InputLog.add(edit self, input: Input) fails BadInput {
+  claim fails
+    == (input.player >= @player_count
+      or ((old self).get(input.frame, input.player) is some(known) and known != input.buttons))
+  claim if fails { identical(self, old self) }
+  claim if succeeds { @get(input.frame, input.player) == input.buttons }
+  claim every frame: Size {
+    every seat: Seat {
+      (frame == input.frame and seat == input.player)
+        or @get(frame, seat) == (old self).get(frame, seat)
+    }
+  }
+
+  claim @player_count == old @player_count and (old @complete).is_prefix_of(@complete)
+
+  if input.player >= @player_count { fail :no_such_player }
+  if @get(input.frame, input.player) is some(known) {
+    if known != input.buttons { fail :conflict }
+    return
+  }
+
+  @early[(input.frame, input.player)] = input.buttons
+  spec added = self
+  while take_row(edit @early, @complete.size, @player_count) is some(row) {
+    invariant every frame: Size {
+      every seat: Seat {
+        if seat < @player_count {
+          look_up(@complete, @early, frame, seat)
+            == look_up(added.complete, added.early, frame, seat)
+        }
+      }
+    }
+
+    @complete.push(row)
+  }
+}
+
+// Removes and returns a frame's inputs, if they're all there.
+fn take_row(edit early: Early, frame: Size, player_count: PlayerCount) -> Row? {
+  claim (result is none) == any seat in 0..player_count { not (old early).has((frame, seat)) }
+  claim if result is none { identical(early, old early) }
+  claim if result is some(row) {
+    every seat in 0..max_players {
+      if seat < player_count { (old early).get((frame, seat)) == row[seat] } else { row[seat] == 0 }
+    }
+  }
+
+  claim every key: (Size, Seat) { key.0 == frame or early.get(key) == (old early).get(key) }
+
+  var row: Row = [0; max_players]
+  for seat in 0..player_count { row[seat] = try early.get((frame, seat)) }
+  for seat in 0..player_count { _ = early.swap_remove((frame, seat)) }
+  row
+}
+
+// Returns the row to play a frame with. A player whose input is missing is guessed to be holding
+// what they held in `previous`, the row that the frame before was played with.
+pub fn InputLog.best_row(self, frame: Size, previous: Row) -> Row {
+  claim every seat in 0..max_players { result[seat] == (@get(frame, seat) else previous[seat]) }
+
+  var row = previous
+  for seat in 0..max_players { row[seat] = @get(frame, seat) else previous[seat] }
+  row
+}
+
+// Returns the first frame that lacks this player's input.
+pub fn InputLog.first_missing(self, seat: Seat) -> Size {
+  // It can't be any later than this, even if all the early inputs are this player's.
+  latest = @complete.size + @early.size
+  for frame in @complete.size..latest {
+    if @get(frame, seat) is none { return frame }
+  }
+
+  latest
+}

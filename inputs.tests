@@ -1,0 +1,35 @@
+fn log_of(inputs: [(Size, Seat, Buttons)]) -> InputLog {
+  var log = InputLog(2)
+  for (frame, player, buttons) in inputs { log.add(Input { frame, player, buttons }) }
+  log
+}
+
+test "rows are complete only up to the first gap" {
+  var log = log_of([(1, 0, 3), (1, 1, 4), (0, 1, 2), (3, 1, 9)])
+  expect log.complete.is_empty()
+  expect log.first_missing(0) == 0 and log.first_missing(1) == 2
+
+  log.add(Input { frame: 0, player: 0, buttons: 1 })
+  expect log.complete == [[1, 2, 0, 0], [3, 4, 0, 0]]
+  expect log.first_missing(0) == 2 and log.early.size == 1
+}
+
+test "a repeat is accepted and a conflict refused, and neither changes anything" {
+  before = log_of([(0, 0, 1), (0, 1, 2), (5, 0, 1)])
+  var log = copy before
+  frame = each(0, 5)
+  log.add(Input { frame, player: 0, buttons: 1 })
+  expect log.add(Input { frame, player: 0, buttons: 2 }) fails :conflict
+  expect log == before
+}
+
+test "an input for an empty seat is refused" { expect log_of([(0, 2, 1)]) fails :no_such_player }
+
+test "an input from the far future takes no more room than any other" {
+  log = log_of([(1 << 56, 1, 7)])
+  expect log.get(1 << 56, 1) == 7 and log.early.size == 1
+}
+
+test "only missing buttons are guessed" {
+  expect log_of([(4, 1, 0), (5, 0, 8)]).best_row(4, [1, 2, 0, 0]) == [1, 0, 0, 0]
+}
