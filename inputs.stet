@@ -121,3 +121,18 @@ pub fn InputLog.first_missing(self, seat: Seat) -> Size {
 
   latest
 }
+
+// Returns the players that the first incomplete frame has no input from.
+pub fn InputLog.late_players(self) -> List<Seat> {
+  claim not result.is_empty()
+  claim every seat: Seat {
+    result.has(seat) == (seat < @player_count and @get(@complete.size, seat) is none)
+  }
+
+  var late = List<Seat>()
+  for seat in 0..@player_count {
+    if @get(@complete.size, seat) is none { late.push(seat) }
+  }
+
+  late
+}
