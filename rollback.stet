@@ -3,13 +3,16 @@
 
 must only panic explicitly
 
+import ./events { Event, report_confirmed, report_played }
 import ./inputs { BadInput, Input, InputLog }
-import ./world { PlayerCount, Row, Seat, World, max_players }
+import ./world { Happenings, PlayerCount, Row, Seat, World, max_players }
 
 // What a call of `advance` or `settle` came to.
 pub data Update {
   // The present state, to draw. It rests on guesses unless every frame is confirmed.
   world: World,
+  // What has changed since the last update. Act on all of them, in order.
+  events: List<Event>,
   // How many frames have been played, which is also the number of the next one.
   frames_played: Size,
   // How many of those are final.
@@ -54,18 +57,20 @@ export fn Session.first_missing(self, player: Seat) -> Size fails BadInput {
 // Call this once a tick. It mends wrong guesses, plays one more frame unless that would outrun the
 // history, and confirms the frames whose inputs are all known.
 export fn Session.advance(edit self) -> Update {
-  frames_replayed = @replay()
+  var events = List<Event>()
+  frames_replayed = @replay(edit events)
   has_room = @frames_played() < @log.complete.size + @history_limit
-  if has_room { @play() }
-  @confirm()
-  @update(frames_replayed, if has_room { [] } else { @log.late_players() })
+  if has_room { @play(edit events) }
+  @confirm(edit events)
+  @update(events, frames_replayed, if has_room { [] } else { @log.late_players() })
 }
 
 // Does all that `advance` does except play a new frame. Use it in a pause, or to end a match.
 export fn Session.settle(edit self) -> Update {
-  frames_replayed = @replay()
-  @confirm()
-  @update(frames_replayed, [])
+  var events = List<Event>()
+  frames_replayed = @replay(edit events)
+  @confirm(edit events)
+  @update(events, frames_replayed, [])
 }
 
 // Returns how many frames have been played, which is also the number of the next one.
@@ -75,12 +80,15 @@ export fn Session.frames_played(self) -> Size { @frames_confirmed + @history.siz
 export fn Session.confirmed_world(self) -> World { @confirmed.world }
 
 // Plays the history again from its first wrong guess, and returns how many frames that took.
-fn Session.replay(edit self) -> Size {
+fn Session.replay(edit self, edit events: List<Event>) -> Size {
   var previous = @confirmed, count = 0
   for at in 0..@history.size {
-    row = @log.best_row(@frames_confirmed + at, previous.row)
+    frame = @frames_confirmed + at
+    row = @log.best_row(frame, previous.row)
     if count > 0 or row != @history[at].row {
-      @history[at] = Played { row, world: previous.world.step(row) }
+      next = previous.world.step(row)
+      report_played(edit events, frame, @history[at].world.latest, next.latest)
+      @history[at] = Played { row, world: next }
       count += 1
     }
 
@@ -90,25 +98,37 @@ fn Session.replay(edit self) -> Size {
   count
 }
 
-fn Session.play(edit self) {
+fn Session.play(edit self, edit events: List<Event>) {
   previous = @present()
   row = @log.best_row(@frames_played(), previous.row)
-  @history.push(Played { row, world: previous.world.step(row) })
+  next = previous.world.step(row)
+  report_played(edit events, @frames_played(), Happenings {}, next.latest)
+  @history.push(Played { row, world: next })
 }
 
 // Confirms the frames whose inputs are all known. The history has to have been replayed first.
-fn Session.confirm(edit self) {
+fn Session.confirm(edit self, edit events: List<Event>) {
   count = min(@log.complete.size - @frames_confirmed, @history.size)
-  for played in @history[..count] { @confirmed = played }
+  for at in 0..count {
+    @confirmed = @history[at]
+    report_confirmed(edit events, @frames_confirmed + at, @confirmed.world.latest)
+  }
+
   @history.remove_range(0, count)
   @frames_confirmed += count
 }
 
 fn Session.present(self) -> Played { @history.last() else @confirmed }
 
-fn Session.update(self, frames_replayed: Size, take waiting_for: List<Seat>) -> Update {
+fn Session.update(
+  self,
+  take events: List<Event>,
+  frames_replayed: Size,
+  take waiting_for: List<Seat>,
+) -> Update {
   Update {
     world: @present().world,
+    events,
     frames_played: @frames_played(),
     frames_confirmed: @frames_confirmed,
     frames_replayed,

@@ -1,4 +1,4 @@
-import ./pitch { Buttons, button_left, button_right, button_up }
+import ./pitch { Buttons, button_kick, button_left, button_right, button_up }
 
 // Has a player hold some buttons from frame `from` until just before frame `to`.
 fn Session.hold(edit self, player: Seat, buttons: Buttons, from: Size, to: Size) {
@@ -74,4 +74,75 @@ test "inputs that come early don't make the world run faster" {
 test "an empty seat has no first missing frame" {
   expect Session(3, 8).first_missing(2) == 0
   expect Session(3, 8).first_missing(3) fails :no_such_player
+}
+
+const charge: Buttons = button_right | button_kick
+
+// Player 0 runs at the ball and kicks it toward the goal, and player 1 is guessed to be running out
+// of the way.
+fn open_goal() -> Session {
+  var session = Session(2, 200)
+  session.hold(0, charge, 0, 100)
+  session.hold(1, button_up, 0, 1)
+  session
+}
+
+fn Session.events_of(edit self, ticks: Size) -> List<Event> {
+  var events = List<Event>()
+  for _ in 0..ticks { events += @advance().events }
+  events
+}
+
+const kick = Event { frame: 27, effect: :kick(0), status: :tentative }
+const goal = Event { frame: 94, effect: :goal(:left), status: :tentative }
+
+test "a goal is confirmed once, when the last input up to it arrives" {
+  var session = open_goal()
+  expect session.events_of(100) == [kick, goal]
+
+  gap = each(50, goal.frame)
+  session.hold(1, button_up, gap + 1, 100)
+  session.hold(1, button_up, 0, gap)
+  expect session.settle().events == [Event { ..kick, status: :confirmed }]
+  expect session.confirmed_world().score.left == 0
+
+  session.hold(1, button_up, gap, gap + 1)
+  expect session.settle().events == [Event { ..goal, status: :confirmed }]
+
+  session.hold(1, button_up, 0, 100)
+  expect session.settle().events.is_empty() and session.confirmed_world().score.left == 1
+}
+
+test "a goal is canceled if it was really blocked, and the kick isn't started again" {
+  var session = open_goal()
+  expect session.advance_by(100).world.score.left == 1
+
+  session.hold(1, 0, 1, 2)
+  update = session.settle()
+  expect update.world.score.left == 0
+
+  // The ball now rebounds from player 1, and player 0 kicks it wide.
+  expect update.events == [
+    Event { ..kick, frame: 46 },
+    Event { frame: 74, effect: :bounce, status: :tentative },
+    Event { ..goal, status: :canceled },
+  ]
+}
+
+test "a canceled effect is tentative again if a later replay brings it back" {
+  var session = Session(2, 200)
+  session.hold(0, charge, 0, 1)
+  expect session.events_of(30) == [kick]
+
+  session.hold(0, button_right, 1, 2)
+  expect session.settle().events == [Event { ..kick, status: :canceled }]
+
+  session.hold(0, charge, 2, 3)
+  expect session.settle().events == [kick]
+}
+
+test "an effect that needed no guess is started and confirmed in one update" {
+  var session = open_goal()
+  session.hold(1, button_up, 0, 100)
+  expect session.advance_by(kick.frame + 1).events == [kick, Event { ..kick, status: :confirmed }]
 }
