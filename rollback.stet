@@ -3,6 +3,7 @@
 
 must only panic explicitly
 
+import ./checksums { Checksum, Verdict, next_checksum }
 import ./events { Event, report_confirmed, report_played }
 import ./inputs { BadInput, Input, InputLog }
 import ./world { Happenings, PlayerCount, Row, Seat, World, max_players }
@@ -17,6 +18,8 @@ pub data Update {
   frames_played: Size,
   // How many of those are final.
   frames_confirmed: Size,
+  // The checksum of the last confirmed frame, if there is one, for friends to `compare`.
+  checksum: Checksum?,
   // How many frames this call played again, to mend a wrong guess.
   frames_replayed: Size,
   // If `advance` had to wait, the players whose inputs it's waiting for. Otherwise it's empty.
@@ -30,7 +33,8 @@ data Played { row: Row, world: World }
 pub type Session {
   log: InputLog,
   history_limit: Size,
-  frames_confirmed: Size = 0,
+  // There's one for each confirmed frame.
+  checksums: List<u64> = [],
   // The last confirmed frame, or the start of the match. No replay goes back further.
   confirmed: Played,
   // The frames that have been played since then.
@@ -74,16 +78,27 @@ export fn Session.settle(edit self) -> Update {
 }
 
 // Returns how many frames have been played, which is also the number of the next one.
-export fn Session.frames_played(self) -> Size { @frames_confirmed + @history.size }
+export fn Session.frames_played(self) -> Size { @frames_confirmed() + @history.size }
 
 // Returns the world after the last confirmed frame. No later input can change it.
 export fn Session.confirmed_world(self) -> World { @confirmed.world }
+
+// Returns the checksum of any confirmed frame, so that clients can find where they first disagreed.
+export fn Session.checksum(self, frame: Size) -> Checksum? {
+  Checksum { frame, value: try @checksums.get(frame) }
+}
+
+// Compares a friend's checksum with this client's for the same frame.
+export fn Session.compare(self, theirs: Checksum) -> Verdict {
+  ours = @checksum(theirs.frame) else return :too_soon
+  if ours == theirs { :agrees } else { :disagrees }
+}
 
 // Plays the history again from its first wrong guess, and returns how many frames that took.
 fn Session.replay(edit self, edit events: List<Event>) -> Size {
   var previous = @confirmed, count = 0
   for at in 0..@history.size {
-    frame = @frames_confirmed + at
+    frame = @frames_confirmed() + at
     row = @log.best_row(frame, previous.row)
     if count > 0 or row != @history[at].row {
       next = previous.world.step(row)
@@ -108,15 +123,17 @@ fn Session.play(edit self, edit events: List<Event>) {
 
 // Confirms the frames whose inputs are all known. The history has to have been replayed first.
 fn Session.confirm(edit self, edit events: List<Event>) {
-  count = min(@log.complete.size - @frames_confirmed, @history.size)
+  count = min(@log.complete.size - @frames_confirmed(), @history.size)
   for at in 0..count {
     @confirmed = @history[at]
-    report_confirmed(edit events, @frames_confirmed + at, @confirmed.world.latest)
+    report_confirmed(edit events, @frames_confirmed(), @confirmed.world.latest)
+    @checksums.push(next_checksum(@checksums.last() else 0, @confirmed.row, @confirmed.world))
   }
 
   @history.remove_range(0, count)
-  @frames_confirmed += count
 }
+
+fn Session.frames_confirmed(self) -> Size { @checksums.size }
 
 fn Session.present(self) -> Played { @history.last() else @confirmed }
 
@@ -130,7 +147,8 @@ fn Session.update(
     world: @present().world,
     events,
     frames_played: @frames_played(),
-    frames_confirmed: @frames_confirmed,
+    frames_confirmed: @frames_confirmed(),
+    checksum: @checksums.last().map(value => Checksum { frame: @checksums.size - 1, value }),
     frames_replayed,
     waiting_for,
   }

@@ -146,3 +146,34 @@ test "an effect that needed no guess is started and confirmed in one update" {
   session.hold(1, button_up, 0, 100)
   expect session.advance_by(kick.frame + 1).events == [kick, Event { ..kick, status: :confirmed }]
 }
+
+test "only confirmed frames have checksums" {
+  var behind = open_goal(), ahead = open_goal()
+  expect behind.settle().checksum is none
+  ahead.hold(1, button_up, 0, 10)
+  latest = ahead.advance_by(20).checksum else panic("ten frames are confirmed")
+  expect latest.frame == 9 and ahead.checksum(9) == latest and ahead.checksum(10) is none
+
+  expect behind.advance_by(20).checksum == ahead.checksum(0)
+  expect behind.compare(latest) == :too_soon
+
+  behind.hold(1, button_up, 0, 15)
+  _ = behind.settle()
+  expect behind.compare(latest) == :agrees
+}
+
+test "a disagreement shows from its frame on, even if the worlds are the same afterward" {
+  var ours = Session(2, 8), theirs = Session(2, 8)
+  for frame in 0..20 {
+    for player in 0..2 {
+      ours.add_input(Input { frame, player, buttons: 0 })
+      theirs.add_input(Input { frame, player, buttons: if frame == 5 { button_kick } else { 0 } })
+    }
+  }
+
+  expect ours.advance_by(20).world == theirs.advance_by(20).world
+  for frame in 0..20 {
+    verdict = ours.compare(theirs.checksum(frame) else panic("it's confirmed"))
+    expect verdict == if frame < 5 { :agrees } else { :disagrees }
+  }
+}

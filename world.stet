@@ -1,5 +1,6 @@
 // The rules of the game. A frame's world depends only on the one before it and on the buttons.
 
+import bytes { Bytes }
 import ./pitch { Body, Buttons, Player, Push, Team }
 
 export const max_players: Int = 4
@@ -42,6 +43,9 @@ pub data World {
   // this, since a replay can change many frames.
   latest: Happenings = Happenings {},
 }
+
+// Checksums are of these bytes, so they cover any field that's added later.
+pub World is Bytes
 
 const lineup: [Player; max_players] = [
   Player { body: Body { x: -4_000 } },

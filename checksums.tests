@@ -1,0 +1,21 @@
+import ./pitch { Body, Player }
+import ./world { Score }
+
+test "a change to any part of a frame changes its checksum" {
+  start = World { player_count: 4 }
+  var tired = start
+  tired.players[3].cooldown = 1
+  worlds = [
+    start,
+    tired,
+    World { player_count: 3 },
+    World { ..start, ball: Body { dy: 1 } },
+    World { ..start, score: Score { right: 1 } },
+    World { ..start, kickoff_in: 1 },
+  ]
+
+  var sums = worlds.map(world => next_checksum(0, [0; 4], world))
+  sums.push(next_checksum(1, [0; 4], start))
+  sums.push(next_checksum(0, [0, 0, 0, 1], start))
+  expect Set.of(sums).size == 8
+}
