@@ -1,0 +1,125 @@
+//! Calls the library directly, as a client would.
+
+use stet_rollback::*;
+
+fn input(frame: usize, player: i64, buttons: u8) -> Input {
+    Input {
+        frame,
+        player,
+        buttons,
+    }
+}
+
+#[test]
+fn a_match_has_two_to_four_players() {
+    for count in -1..=5 {
+        assert_eq!(Session::new(count, 8).is_ok(), (2..=4).contains(&count));
+    }
+}
+
+#[test]
+fn a_bad_input_is_refused_and_the_match_goes_on() {
+    let mut session = Session::new(2, 8).unwrap();
+    session.add_input(&input(0, 0, BUTTON_RIGHT)).unwrap();
+
+    for out_of_range in [
+        input(0, -1, 0),
+        input(0, 4, 0),
+        input(0, 1, 32),
+        input(usize::MAX, 1, 0),
+    ] {
+        assert!(matches!(
+            session.add_input(&out_of_range),
+            Err(stet::Error::Call(_))
+        ));
+    }
+    assert!(matches!(
+        session.add_input(&input(0, 2, 0)),
+        Err(stet::Error::Failed(BadInput::NoSuchPlayer))
+    ));
+    assert!(matches!(
+        session.add_input(&input(0, 0, BUTTON_LEFT)),
+        Err(stet::Error::Failed(BadInput::Conflict))
+    ));
+
+    let update = session.advance().unwrap();
+    assert_eq!(update.world.players[0].body.dx, 30);
+    assert_eq!(update.frames_confirmed, 0);
+}
+
+#[test]
+fn a_goal_is_tentative_until_its_inputs_are_known() {
+    let mut session = Session::new(2, 100).unwrap();
+    session.add_input(&input(0, 1, BUTTON_UP)).unwrap();
+    let mut events = Vec::new();
+    for frame in 0..100 {
+        session
+            .add_input(&input(frame, 0, BUTTON_RIGHT | BUTTON_KICK))
+            .unwrap();
+        events.extend(session.advance().unwrap().events);
+    }
+
+    let kick_and_goal = |status| {
+        [(27, Effect::Kick(0)), (94, Effect::Goal(Team::Left))].map(|(frame, effect)| Event {
+            frame,
+            effect,
+            status,
+        })
+    };
+    assert_eq!(events, kick_and_goal(Status::Tentative));
+
+    for frame in (1..100).rev() {
+        assert_eq!(session.settle().unwrap().events, []);
+        session.add_input(&input(frame, 1, BUTTON_UP)).unwrap();
+    }
+    let update = session.settle().unwrap();
+    assert_eq!(update.events, kick_and_goal(Status::Confirmed));
+
+    // This was recorded from a run. If it changes, new builds can't play against old ones.
+    assert_eq!(
+        update.checksum,
+        Some(Checksum {
+            frame: 99,
+            value: 11515129994991820739
+        })
+    );
+}
+
+#[test]
+fn an_hour_can_arrive_backward_after_a_minute_of_guesses() {
+    const MINUTE: usize = 60 * 60;
+    const HOUR: usize = 60 * MINUTE;
+    let scripted = |frame: usize, player: i64| {
+        input(
+            frame,
+            player,
+            ((frame / 37 + 1) * (2 * player as usize + 5) % 32) as u8,
+        )
+    };
+
+    let mut prompt = Session::new(4, 0).unwrap();
+    let mut late = Session::new(4, MINUTE).unwrap();
+    for frame in 0..HOUR {
+        for player in 0..4 {
+            prompt.add_input(&scripted(frame, player)).unwrap();
+        }
+        prompt.advance().unwrap();
+        late.advance().unwrap();
+    }
+    assert_eq!(late.advance().unwrap().waiting_for, [0, 1, 2, 3]);
+
+    for frame in (0..HOUR).rev() {
+        for player in 0..4 {
+            late.add_input(&scripted(frame, player)).unwrap();
+        }
+    }
+    assert_eq!(late.settle().unwrap().frames_replayed, MINUTE);
+
+    for _ in MINUTE..HOUR {
+        late.advance().unwrap();
+    }
+    let (update, expected) = (late.settle().unwrap(), prompt.settle().unwrap());
+    assert_eq!(update.frames_confirmed, HOUR);
+    assert_eq!(update.world, expected.world);
+    assert_eq!(update.checksum, expected.checksum);
+}
