@@ -1,0 +1,73 @@
+//! A small caller of the library, in which bots play a match over a simulated network.
+
+mod bot;
+pub mod client;
+pub mod network;
+
+use bot::Bot;
+use client::Client;
+use network::{Conditions, Network};
+
+pub type Result<T> = std::result::Result<T, Box<dyn std::error::Error>>;
+
+pub struct Match {
+    pub clients: Vec<Client>,
+    pub network: Network,
+    bots: Vec<Bot>,
+    frames: usize,
+}
+
+impl Match {
+    /// There's a player for each of `history_limits`.
+    pub fn new(
+        history_limits: &[usize],
+        frames: usize,
+        conditions: Conditions,
+        seed: u64,
+    ) -> Result<Match> {
+        let seats = 0..history_limits.len();
+        let new_client = |seat| Client::new(seat, history_limits.len(), history_limits[seat]);
+        Ok(Match {
+            clients: seats.clone().map(new_client).collect::<Result<_>>()?,
+            network: Network::new(conditions, seed),
+            bots: seats.map(|seat| Bot::new(seat, seed)).collect(),
+            frames,
+        })
+    }
+
+    pub fn is_over(&self) -> bool {
+        self.clients
+            .iter()
+            .all(|client| client.latest.frames_confirmed == self.frames)
+    }
+
+    pub fn tick(&mut self) -> Result<()> {
+        for (to, packet) in self.network.tick() {
+            self.clients[to].receive(&packet)?;
+        }
+        for (seat, client) in self.clients.iter_mut().enumerate() {
+            if client.latest.frames_played < self.frames {
+                client.tick(self.bots[seat].buttons(&client.latest.world))?;
+            } else {
+                client.settle()?;
+            }
+            for friend in (0..self.bots.len()).filter(|&friend| friend != seat) {
+                self.network.send(friend, client.packet_for(friend)?);
+            }
+        }
+        Ok(())
+    }
+}
+
+/// A linear congruential generator, which is random enough for bots and lost packets.
+struct Rng(u64);
+
+impl Rng {
+    fn below(&mut self, limit: usize) -> usize {
+        self.0 = self
+            .0
+            .wrapping_mul(6364136223846793005)
+            .wrapping_add(1442695040888963407);
+        (self.0 >> 33) as usize % limit
+    }
+}
