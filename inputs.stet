@@ -46,19 +46,27 @@ fn look_up(complete: [Row], early: Early, frame: Size, seat: Seat) -> Buttons? {
   if frame < complete.size { complete[frame][seat] } else { early.get((frame, seat)) }
 }
 
-pub fn InputLog.add(edit self, input: Input) fails BadInput {
-  claim fails
-    == (input.player >= @player_count
-      or ((old self).get(input.frame, input.player) is some(known) and known != input.buttons))
-  claim if fails { identical(self, old self) }
-  claim if succeeds { @get(input.frame, input.player) == input.buttons }
-  claim every frame: Size {
+pub spec fn InputLog.must_refuse(self, input: Input) -> Bool {
+  input.player >= @player_count
+    or (@get(input.frame, input.player) is some(known) and known != input.buttons)
+}
+
+// Says that this log has just what the earlier one has, and the input.
+pub spec fn InputLog.is_with(self, earlier: InputLog, input: Input) -> Bool {
+  every frame: Size {
     every seat: Seat {
-      (frame == input.frame and seat == input.player)
-        or @get(frame, seat) == (old self).get(frame, seat)
+      if frame == input.frame and seat == input.player {
+        @get(frame, seat) == input.buttons
+      } else {
+        @get(frame, seat) == earlier.get(frame, seat)
+      }
     }
   }
+}
 
+pub fn InputLog.add(edit self, input: Input) fails BadInput {
+  claim fails == (old self).must_refuse(input)
+  claim if succeeds { @is_with(old self, input) } else { identical(self, old self) }
   claim @player_count == old @player_count and (old @complete).is_prefix_of(@complete)
 
   if input.player >= @player_count { fail :no_such_player }
@@ -104,11 +112,15 @@ fn take_row(edit early: Early, frame: Size, player_count: PlayerCount) -> Row? {
 // Returns the row to play a frame with. A player whose input is missing is guessed to be holding
 // what they held in `previous`, the row that the frame before was played with.
 pub fn InputLog.best_row(self, frame: Size, previous: Row) -> Row {
-  claim every seat in 0..max_players { result[seat] == (@get(frame, seat) else previous[seat]) }
+  claim @is_best_row(result, frame, previous)
 
   var row = previous
   for seat in 0..max_players { row[seat] = @get(frame, seat) else previous[seat] }
   row
+}
+
+pub spec fn InputLog.is_best_row(self, row: Row, frame: Size, previous: Row) -> Bool {
+  every seat in 0..max_players { row[seat] == (@get(frame, seat) else previous[seat]) }
 }
 
 // Returns the first frame that lacks this player's input.

@@ -39,18 +39,75 @@ pub type Session {
   confirmed: Played,
   // The frames that have been played since then.
   history: List<Played> = [],
+  // The world at the start of the match, and after each confirmed frame.
+  past: ProofOnly<List<World>>,
+}
+  claim @checksums.size <= @log.complete.size and @past.size == @checksums.size + 1
+  claim @checksums.size + @history.size <= @log.complete.size + @history_limit
+  // The confirmed frames come from the real inputs alone.
+  claim @past[0] == World { player_count: @log.player_count }
+  claim every frame in 0..@checksums.size {
+    @past[frame + 1] == @past[frame].step(@log.complete[frame])
+  }
+  claim @confirmed.world == @past[@checksums.size]
+  claim @confirmed.row
+    == if @checksums.is_empty() { no_buttons } else { @log.complete[@checksums.size - 1] }
+  claim every frame, value in @checksums {
+    value == next_checksum(@checksums.get(frame - 1) else 0, @log.complete[frame], @past[frame + 1])
+  }
+  // Each later frame follows from the one before.
+  claim every at, played in @history {
+    played.world == before(@confirmed, @history, at).world.step(played.row)
+  }
+
+const no_buttons: Row = [0; max_players]
+
+spec fn before(confirmed: Played, history: [Played], at: Int) -> Played {
+  history.get(at - 1) else confirmed
+}
+
+// Says that the history was played with every input that's known, and guesses only the others.
+spec fn Session.is_up_to_date(self) -> Bool {
+  every at, played in @history {
+    @log.is_best_row(played.row, @checksums.size + at, before(@confirmed, @history, at).row)
+  }
+}
+
+// Says that an update gives the present state, and has confirmed all that it can.
+spec fn Session.is_described_by(self, update: Update) -> Bool {
+  update.world == before(@confirmed, @history, @history.size).world
+    and update.frames_played == @checksums.size + @history.size
+    and update.frames_confirmed == @checksums.size
+    and update.frames_confirmed == min(update.frames_played, @log.complete.size)
 }
 
 // Starts a match. `history_limit` is how many frames may be played beyond the confirmed ones, so
 // with 0 nothing is ever guessed. Clients have to agree on `player_count`, but not on the limit.
 export fn Session.new(player_count: PlayerCount, history_limit: Size) -> Session {
-  start = Played { row: [0; max_players], world: World { player_count } }
-  Session { log: InputLog(player_count), history_limit, confirmed: start }
+  claim result.log.player_count == player_count and result.history_limit == history_limit
+  claim result.frames_played() == 0
+  claim every frame: Size {
+    every seat: Seat { result.log.get(frame, seat) is none }
+  }
+
+  start = Played { row: no_buttons, world: World { player_count } }
+  Session {
+    log: InputLog(player_count),
+    history_limit,
+    confirmed: start,
+    past: proof_only([start.world]),
+  }
 }
 
 // Records an input, whether it's this client's own or a friend's. Inputs may come in any order, and
 // more than once. The next `advance` or `settle` acts on them.
-export fn Session.add_input(edit self, input: Input) fails BadInput { @log.add(input) }
+export fn Session.add_input(edit self, input: Input) fails BadInput {
+  claim fails == (old @log).must_refuse(input)
+  claim if succeeds { @log.is_with(old @log, input) } else { identical(@log, old @log) }
+  claim identical(self, Session { ..old self, log: @log })
+
+  @log.add(input)
+}
 
 // Returns the first frame that lacks this player's input, which is where they should resend from.
 export fn Session.first_missing(self, player: Seat) -> Size fails BadInput {
@@ -61,6 +118,16 @@ export fn Session.first_missing(self, player: Seat) -> Size fails BadInput {
 // Call this once a tick. It mends wrong guesses, plays one more frame unless that would outrun the
 // history, and confirms the frames whose inputs are all known.
 export fn Session.advance(edit self) -> Update {
+  claim @is_up_to_date() and @is_described_by(result)
+  claim identical(@log, old @log) and @history_limit == old @history_limit
+  claim (old @past).is_prefix_of(@past)
+
+  // It waits exactly when one more frame would be too many to undo.
+  spec must_wait = old (@frames_played() + 1 - @log.complete.size > @history_limit)
+  claim result.frames_played == (old self).frames_played() + if must_wait { 0 } else { 1 }
+  claim result.waiting_for.is_empty() == not must_wait
+  claim result.frames_played - result.frames_confirmed <= @history_limit
+
   var events = List<Event>()
   frames_replayed = @replay(edit events)
   has_room = @frames_played() < @log.complete.size + @history_limit
@@ -71,6 +138,11 @@ export fn Session.advance(edit self) -> Update {
 
 // Does all that `advance` does except play a new frame. Use it in a pause, or to end a match.
 export fn Session.settle(edit self) -> Update {
+  claim @is_up_to_date() and @is_described_by(result)
+  claim identical(@log, old @log) and @history_limit == old @history_limit
+  claim (old @past).is_prefix_of(@past)
+  claim result.frames_played == (old self).frames_played()
+
   var events = List<Event>()
   frames_replayed = @replay(edit events)
   @confirm(edit events)
@@ -96,9 +168,24 @@ export fn Session.compare(self, theirs: Checksum) -> Verdict {
 
 // Plays the history again from its first wrong guess, and returns how many frames that took.
 fn Session.replay(edit self, edit events: List<Event>) -> Size {
+  claim @is_up_to_date() and @history.size == old @history.size
+
+  first = @frames_confirmed()
   var previous = @confirmed, count = 0
   for at in 0..@history.size {
-    frame = @frames_confirmed() + at
+    invariant @history.size == old @history.size and 0 <= count <= at
+    invariant previous == before(@confirmed, @history, at)
+    invariant count > 0 or previous == before(@confirmed, old @history, at)
+    invariant every i in at..@history.size { @history[i] == (old @history)[i] }
+    invariant every i in 0..at {
+      @history[i].world == before(@confirmed, @history, i).world.step(@history[i].row)
+    }
+
+    invariant every i in 0..at {
+      @log.is_best_row(@history[i].row, first + i, before(@confirmed, @history, i).row)
+    }
+
+    frame = first + at
     row = @log.best_row(frame, previous.row)
     if count > 0 or row != @history[at].row {
       next = previous.world.step(row)
@@ -114,6 +201,9 @@ fn Session.replay(edit self, edit events: List<Event>) -> Size {
 }
 
 fn Session.play(edit self, edit events: List<Event>) {
+  proved require @is_up_to_date() and @frames_played() < @log.complete.size + @history_limit
+  claim @is_up_to_date() and @history.size == old @history.size + 1
+
   previous = @present()
   row = @log.best_row(@frames_played(), previous.row)
   next = previous.world.step(row)
@@ -121,12 +211,35 @@ fn Session.play(edit self, edit events: List<Event>) {
   @history.push(Played { row, world: next })
 }
 
-// Confirms the frames whose inputs are all known. The history has to have been replayed first.
+// Confirms the frames whose inputs are all known.
 fn Session.confirm(edit self, edit events: List<Event>) {
-  count = min(@log.complete.size - @frames_confirmed(), @history.size)
+  proved require @is_up_to_date()
+  claim @is_up_to_date() and @frames_played() == (old self).frames_played()
+  claim @checksums.size == min(@frames_played(), @log.complete.size)
+  claim (old @past).is_prefix_of(@past)
+
+  first = @frames_confirmed()
+  count = min(@log.complete.size - first, @history.size)
   for at in 0..count {
+    invariant @checksums.size == first + at and @past.size == first + at + 1
+    invariant (old @past).is_prefix_of(@past)
+    invariant @confirmed == before(old @confirmed, @history, at)
+      and @confirmed.world == @past[first + at]
+    invariant at == 0 or @confirmed.row == @log.complete[first + at - 1]
+    invariant every frame in 0..first + at {
+      @past[frame + 1] == @past[frame].step(@log.complete[frame])
+    }
+
+    invariant every frame, value in @checksums {
+      value
+        == next_checksum(@checksums.get(frame - 1) else 0, @log.complete[frame], @past[frame + 1])
+    }
+
+    prove @log.is_best_row(@history[at].row, first + at, @confirmed.row)
+    prove @history[at].row == @log.complete[first + at]
     @confirmed = @history[at]
-    report_confirmed(edit events, @frames_confirmed(), @confirmed.world.latest)
+    @past = proof_only(@past + [@confirmed.world])
+    report_confirmed(edit events, first + at, @confirmed.world.latest)
     @checksums.push(next_checksum(@checksums.last() else 0, @confirmed.row, @confirmed.world))
   }
 
@@ -151,5 +264,33 @@ fn Session.update(
     checksum: @checksums.last().map(value => Checksum { frame: @checksums.size - 1, value }),
     frames_replayed,
     waiting_for,
+  }
+}
+
+// Two clients that were never given different buttons for the same player and frame have the same
+// confirmed worlds and checksums. Nothing is asked of when the inputs came, or of history limits.
+pub proof fn clients_agree(a: Session, b: Session, frames: Size) {
+  require a.log.player_count == b.log.player_count
+  require every frame: Size {
+    every seat: Seat {
+      a.log.get(frame, seat) is none
+        or b.log.get(frame, seat) is none
+        or a.log.get(frame, seat) == b.log.get(frame, seat)
+    }
+  }
+
+  require frames <= a.frames_confirmed() and frames <= b.frames_confirmed()
+  decreases frames
+
+  claim a.past[frames] == b.past[frames]
+  claim frames == 0 or a.checksums[frames - 1] == b.checksums[frames - 1]
+
+  if frames > 0 {
+    clients_agree(a, b, frames - 1)
+    prove every seat in 0..max_players {
+      a.log.get(frames - 1, seat) == b.log.get(frames - 1, seat)
+    }
+
+    prove a.log.complete[frames - 1] == b.log.complete[frames - 1]
   }
 }
