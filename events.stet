@@ -26,10 +26,41 @@ const all_effects: [Effect; 8] = [
   :goal(:right),
 ]
 
+pub spec fn once_if(condition: Bool) -> Int {
+  if condition { 1 } else { 0 }
+}
+
+// Says whether a status is the right report of an effect that did or didn't happen before, and that
+// does or doesn't now.
+pub spec fn is_news(status: Status, happened: Bool, happens: Bool) -> Bool {
+  match status {
+    :tentative => happens and not happened
+    :canceled => happened and not happens
+    :confirmed => false
+  }
+}
+
 // Reports how playing a frame changed what happens in it. An effect that survives a replay isn't
 // mentioned, so its sound isn't started twice.
 pub fn report_played(edit events: List<Event>, frame: Size, before: Happenings, after: Happenings) {
-  for effect in all_effects {
+  claim every event: Event {
+    events.count_of(event)
+      == (old events).count_of(event) + once_if(
+        event.frame == frame
+          and is_news(event.status, before.has(event.effect), after.has(event.effect))
+      )
+  }
+
+  for at, effect in all_effects {
+    invariant every event: Event {
+      events.count_of(event)
+        == (old events).count_of(event) + once_if(
+          all_effects[..at].has(event.effect)
+            and event.frame == frame
+            and is_news(event.status, before.has(event.effect), after.has(event.effect))
+        )
+    }
+
     if before.has(effect) == after.has(effect) { continue }
     events.push(Event {
       frame,
@@ -40,7 +71,24 @@ pub fn report_played(edit events: List<Event>, frame: Size, before: Happenings, 
 }
 
 pub fn report_confirmed(edit events: List<Event>, frame: Size, happened: Happenings) {
-  for effect in all_effects {
+  claim every event: Event {
+    events.count_of(event)
+      == (old events).count_of(event) + once_if(
+        event.frame == frame and event.status is :confirmed and happened.has(event.effect)
+      )
+  }
+
+  for at, effect in all_effects {
+    invariant every event: Event {
+      events.count_of(event)
+        == (old events).count_of(event) + once_if(
+          all_effects[..at].has(event.effect)
+            and event.frame == frame
+            and event.status is :confirmed
+            and happened.has(event.effect)
+        )
+    }
+
     if happened.has(effect) { events.push(Event { frame, effect, status: :confirmed }) }
   }
 }

@@ -4,9 +4,9 @@
 must only panic explicitly
 
 import ./checksums { Checksum, Verdict, next_checksum }
-import ./events { Event, report_confirmed, report_played }
+import ./events { Event, is_news, once_if, report_confirmed, report_played }
 import ./inputs { BadInput, Input, InputLog }
-import ./world { Happenings, PlayerCount, Row, Seat, World, max_players }
+import ./world { Effect, Happenings, PlayerCount, Row, Seat, World, max_players }
 
 // What a call of `advance` or `settle` came to.
 pub data Update {
@@ -81,6 +81,47 @@ spec fn Session.is_described_by(self, update: Update) -> Bool {
     and update.frames_confirmed == min(update.frames_played, @log.complete.size)
 }
 
+// Says that an effect is part of the match as it now stands, in a confirmed frame or a later one.
+spec fn Session.shows(self, frame: Int, effect: Effect) -> Bool {
+  if frame < @checksums.size {
+    @past.get(frame + 1) is some(after) and after.latest.has(effect)
+  } else {
+    happens_at(@history, frame - @checksums.size, effect)
+  }
+}
+
+spec fn happens_at(history: [Played], at: Int, effect: Effect) -> Bool {
+  history.get(at) is some(played) and played.world.latest.has(effect)
+}
+
+// Says that the events are exactly what changed since `earlier`, with none repeated.
+spec fn Session.is_reported_by(self, events: [Event], earlier: Session) -> Bool {
+  every event: Event { events.count_of(event) == once_if(@is_due(event, earlier)) }
+}
+
+spec fn Session.is_due(self, event: Event, earlier: Session) -> Bool {
+  if event.status is :confirmed {
+    earlier.checksums.size <= event.frame < @checksums.size and @shows(event.frame, event.effect)
+  } else {
+    is_news(
+      event.status,
+      earlier.shows(event.frame, event.effect),
+      @shows(event.frame, event.effect),
+    )
+  }
+}
+
+// Says that nothing is confirmed while an input is missing for its frame, or for an earlier one.
+spec fn Session.justifies(self, events: [Event]) -> Bool {
+  every event in events {
+    if event.status is :confirmed {
+      every frame in 0..=event.frame {
+        every seat in 0..@log.player_count { @log.get(frame, seat) is not none }
+      }
+    }
+  }
+}
+
 // Starts a match. `history_limit` is how many frames may be played beyond the confirmed ones, so
 // with 0 nothing is ever guessed. Clients have to agree on `player_count`, but not on the limit.
 export fn Session.new(player_count: PlayerCount, history_limit: Size) -> Session {
@@ -119,6 +160,7 @@ export fn Session.first_missing(self, player: Seat) -> Size fails BadInput {
 // history, and confirms the frames whose inputs are all known.
 export fn Session.advance(edit self) -> Update {
   claim @is_up_to_date() and @is_described_by(result)
+  claim @is_reported_by(result.events, old self) and @justifies(result.events)
   claim identical(@log, old @log) and @history_limit == old @history_limit
   claim (old @past).is_prefix_of(@past)
 
@@ -139,6 +181,7 @@ export fn Session.advance(edit self) -> Update {
 // Does all that `advance` does except play a new frame. Use it in a pause, or to end a match.
 export fn Session.settle(edit self) -> Update {
   claim @is_up_to_date() and @is_described_by(result)
+  claim @is_reported_by(result.events, old self) and @justifies(result.events)
   claim identical(@log, old @log) and @history_limit == old @history_limit
   claim (old @past).is_prefix_of(@past)
   claim result.frames_played == (old self).frames_played()
@@ -166,9 +209,23 @@ export fn Session.compare(self, theirs: Checksum) -> Verdict {
   if ours == theirs { :agrees } else { :disagrees }
 }
 
+spec fn is_change(event: Event, first: Int, earlier: [Played], history: [Played]) -> Bool {
+  at = event.frame - first
+  is_news(
+    event.status,
+    happens_at(earlier, at, event.effect),
+    happens_at(history, at, event.effect),
+  )
+}
+
 // Plays the history again from its first wrong guess, and returns how many frames that took.
 fn Session.replay(edit self, edit events: List<Event>) -> Size {
   claim @is_up_to_date() and @history.size == old @history.size
+  claim every event: Event {
+    events.count_of(event)
+      == (old events).count_of(event)
+        + once_if(is_change(event, @checksums.size, old @history, @history))
+  }
 
   first = @frames_confirmed()
   var previous = @confirmed, count = 0
@@ -183,6 +240,11 @@ fn Session.replay(edit self, edit events: List<Event>) -> Size {
 
     invariant every i in 0..at {
       @log.is_best_row(@history[i].row, first + i, before(@confirmed, @history, i).row)
+    }
+
+    invariant every event: Event {
+      events.count_of(event)
+        == (old events).count_of(event) + once_if(is_change(event, first, old @history, @history))
     }
 
     frame = first + at
@@ -203,6 +265,11 @@ fn Session.replay(edit self, edit events: List<Event>) -> Size {
 fn Session.play(edit self, edit events: List<Event>) {
   proved require @is_up_to_date() and @frames_played() < @log.complete.size + @history_limit
   claim @is_up_to_date() and @history.size == old @history.size + 1
+  claim every event: Event {
+    events.count_of(event)
+      == (old events).count_of(event)
+        + once_if(is_change(event, @checksums.size, old @history, @history))
+  }
 
   previous = @present()
   row = @log.best_row(@frames_played(), previous.row)
@@ -217,6 +284,13 @@ fn Session.confirm(edit self, edit events: List<Event>) {
   claim @is_up_to_date() and @frames_played() == (old self).frames_played()
   claim @checksums.size == min(@frames_played(), @log.complete.size)
   claim (old @past).is_prefix_of(@past)
+  claim every event: Event {
+    @shows(event.frame, event.effect) == (old self).shows(event.frame, event.effect)
+  }
+
+  claim every event: Event {
+    events.count_of(event) == (old events).count_of(event) + once_if(@is_due(event, old self))
+  }
 
   first = @frames_confirmed()
   count = min(@log.complete.size - first, @history.size)
@@ -233,6 +307,16 @@ fn Session.confirm(edit self, edit events: List<Event>) {
     invariant every frame, value in @checksums {
       value
         == next_checksum(@checksums.get(frame - 1) else 0, @log.complete[frame], @past[frame + 1])
+    }
+
+    invariant every i in 0..at { @past[first + i + 1] == @history[i].world }
+    invariant every event: Event {
+      events.count_of(event)
+        == (old events).count_of(event) + once_if(
+          event.status is :confirmed
+            and event.frame < first + at
+            and happens_at(@history, event.frame - first, event.effect)
+        )
     }
 
     prove @log.is_best_row(@history[at].row, first + at, @confirmed.row)

@@ -56,6 +56,11 @@ const lineup: [Player; max_players] = [
 
 // Returns the world a frame later.
 pub fn World.step(self, row: Row) -> World {
+  // A team's score changes only by a goal that's reported, and the ball is dead after one.
+  claim result.score.left == @score.left + if result.latest.has(:goal(:left)) { 1 } else { 0 }
+  claim result.score.right == @score.right + if result.latest.has(:goal(:right)) { 1 } else { 0 }
+  claim if result.latest.goal is not none { @kickoff_in == 0 and result.kickoff_in > 0 }
+
   var next = World { ..self, latest: Happenings {} }
   for seat in 0..@player_count { next.players[seat] = @players[seat].run(row[seat]) }
   if @kickoff_in > 0 { next.count_down() } else { next.play_ball(row) }
