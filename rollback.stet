@@ -79,6 +79,7 @@ spec fn Session.is_described_by(self, update: Update) -> Bool {
     and update.frames_played == @checksums.size + @history.size
     and update.frames_confirmed == @checksums.size
     and update.frames_confirmed == min(update.frames_played, @log.complete.size)
+    and update.checksum == if @checksums.is_empty() { none } else { @checksum(@checksums.size - 1) }
 }
 
 // Says that an effect is part of the match as it now stands, in a confirmed frame or a later one.
@@ -168,6 +169,7 @@ export fn Session.advance(edit self) -> Update {
   spec must_wait = old (@frames_played() + 1 - @log.complete.size > @history_limit)
   claim result.frames_played == (old self).frames_played() + if must_wait { 0 } else { 1 }
   claim result.waiting_for.is_empty() == not must_wait
+  claim if must_wait { result.waiting_for == @log.late_players() }
   claim result.frames_played - result.frames_confirmed <= @history_limit
 
   var events = List<Event>()
@@ -196,15 +198,25 @@ export fn Session.settle(edit self) -> Update {
 export fn Session.frames_played(self) -> Size { @frames_confirmed() + @history.size }
 
 // Returns the world after the last confirmed frame. No later input can change it.
-export fn Session.confirmed_world(self) -> World { @confirmed.world }
+export fn Session.confirmed_world(self) -> World {
+  claim result == @past[@checksums.size]
+
+  @confirmed.world
+}
 
 // Returns the checksum of any confirmed frame, so that clients can find where they first disagreed.
 export fn Session.checksum(self, frame: Size) -> Checksum? {
+  claim (result is none) == (frame >= @checksums.size)
+  claim if result is some(found) { found.frame == frame and found.value == @checksums[frame] }
+
   Checksum { frame, value: try @checksums.get(frame) }
 }
 
 // Compares a friend's checksum with this client's for the same frame.
 export fn Session.compare(self, theirs: Checksum) -> Verdict {
+  claim (result is :too_soon) == (theirs.frame >= @checksums.size)
+  claim (result is :agrees) == (@checksums.get(theirs.frame) == theirs.value)
+
   ours = @checksum(theirs.frame) else return :too_soon
   if ours == theirs { :agrees } else { :disagrees }
 }
