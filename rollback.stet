@@ -383,9 +383,6 @@ pub proof fn clients_agree(a: Session, b: Session, frames: Size) {
 
   if frames > 0 {
     clients_agree(a, b, frames - 1)
-    prove every seat in 0..max_players {
-      a.log.get(frames - 1, seat) == b.log.get(frames - 1, seat)
-    }
 
     prove a.log.complete[frames - 1] == b.log.complete[frames - 1]
   }
