@@ -8,6 +8,8 @@ import ./events { Event, is_news, once_if, report_confirmed, report_played }
 import ./inputs { BadInput, Input, InputLog }
 import ./world { Effect, Happenings, PlayerCount, Row, Seat, World, max_players }
 
+part history
+
 // What a call of `advance` or `settle` came to.
 pub data Update {
   // The present state, to draw. It rests on guesses unless every frame is confirmed.
@@ -61,67 +63,6 @@ pub type Session {
   }
 
 const no_buttons: Row = [0; max_players]
-
-spec fn before(confirmed: Played, history: [Played], at: Int) -> Played {
-  history.get(at - 1) else confirmed
-}
-
-// Says that the history was played with every input that's known, and guesses only the others.
-spec fn Session.is_up_to_date(self) -> Bool {
-  every at, played in @history {
-    @log.is_best_row(played.row, @checksums.size + at, before(@confirmed, @history, at).row)
-  }
-}
-
-// Says that an update gives the present state, and has confirmed all that it can.
-spec fn Session.is_described_by(self, update: Update) -> Bool {
-  update.world == before(@confirmed, @history, @history.size).world
-    and update.frames_played == @checksums.size + @history.size
-    and update.frames_confirmed == @checksums.size
-    and update.frames_confirmed == min(update.frames_played, @log.complete.size)
-    and update.checksum == if @checksums.is_empty() { none } else { @checksum(@checksums.size - 1) }
-}
-
-// Says that an effect is part of the match as it now stands, in a confirmed frame or a later one.
-spec fn Session.shows(self, frame: Int, effect: Effect) -> Bool {
-  if frame < @checksums.size {
-    @past.get(frame + 1) is some(after) and after.latest.has(effect)
-  } else {
-    happens_at(@history, frame - @checksums.size, effect)
-  }
-}
-
-spec fn happens_at(history: [Played], at: Int, effect: Effect) -> Bool {
-  history.get(at) is some(played) and played.world.latest.has(effect)
-}
-
-// Says that the events are exactly what changed since `earlier`, with none repeated.
-spec fn Session.is_reported_by(self, events: [Event], earlier: Session) -> Bool {
-  every event: Event { events.count_of(event) == once_if(@is_due(event, earlier)) }
-}
-
-spec fn Session.is_due(self, event: Event, earlier: Session) -> Bool {
-  if event.status is :confirmed {
-    earlier.checksums.size <= event.frame < @checksums.size and @shows(event.frame, event.effect)
-  } else {
-    is_news(
-      event.status,
-      earlier.shows(event.frame, event.effect),
-      @shows(event.frame, event.effect),
-    )
-  }
-}
-
-// Says that nothing is confirmed while an input is missing for its frame, or for an earlier one.
-spec fn Session.justifies(self, events: [Event]) -> Bool {
-  every event in events {
-    if event.status is :confirmed {
-      every frame in 0..=event.frame {
-        every seat in 0..@log.player_count { @log.get(frame, seat) is not none }
-      }
-    }
-  }
-}
 
 // Starts a match. `history_limit` is how many frames may be played beyond the confirmed ones, so
 // with 0 nothing is ever guessed. Clients have to agree on `player_count`, but not on the limit.
@@ -221,127 +162,6 @@ export fn Session.compare(self, theirs: Checksum) -> Verdict {
   if ours == theirs { :agrees } else { :disagrees }
 }
 
-spec fn is_change(event: Event, first: Int, earlier: [Played], history: [Played]) -> Bool {
-  at = event.frame - first
-  is_news(
-    event.status,
-    happens_at(earlier, at, event.effect),
-    happens_at(history, at, event.effect),
-  )
-}
-
-// Plays the history again from its first wrong guess, and returns how many frames that took.
-fn Session.replay(edit self, edit events: List<Event>) -> Size {
-  claim @is_up_to_date() and @history.size == old @history.size
-  claim every event: Event {
-    events.count_of(event)
-      == (old events).count_of(event)
-        + once_if(is_change(event, @checksums.size, old @history, @history))
-  }
-
-  first = @frames_confirmed()
-  var previous = @confirmed, count = 0
-  for at in 0..@history.size {
-    invariant @history.size == old @history.size and 0 <= count <= at
-    invariant previous == before(@confirmed, @history, at)
-    invariant count > 0 or previous == before(@confirmed, old @history, at)
-    invariant every i in at..@history.size { @history[i] == (old @history)[i] }
-    invariant every i in 0..at {
-      @history[i].world == before(@confirmed, @history, i).world.step(@history[i].row)
-    }
-
-    invariant every i in 0..at {
-      @log.is_best_row(@history[i].row, first + i, before(@confirmed, @history, i).row)
-    }
-
-    invariant every event: Event {
-      events.count_of(event)
-        == (old events).count_of(event) + once_if(is_change(event, first, old @history, @history))
-    }
-
-    frame = first + at
-    row = @log.best_row(frame, previous.row)
-    if count > 0 or row != @history[at].row {
-      next = previous.world.step(row)
-      report_played(edit events, frame, @history[at].world.latest, next.latest)
-      @history[at] = Played { row, world: next }
-      count += 1
-    }
-
-    previous = @history[at]
-  }
-
-  count
-}
-
-fn Session.play(edit self, edit events: List<Event>) {
-  proved require @is_up_to_date() and @frames_played() < @log.complete.size + @history_limit
-  claim @is_up_to_date() and @history.size == old @history.size + 1
-  claim every event: Event {
-    events.count_of(event)
-      == (old events).count_of(event)
-        + once_if(is_change(event, @checksums.size, old @history, @history))
-  }
-
-  previous = @present()
-  row = @log.best_row(@frames_played(), previous.row)
-  next = previous.world.step(row)
-  report_played(edit events, @frames_played(), Happenings {}, next.latest)
-  @history.push(Played { row, world: next })
-}
-
-// Confirms the frames whose inputs are all known.
-fn Session.confirm(edit self, edit events: List<Event>) {
-  proved require @is_up_to_date()
-  claim @is_up_to_date() and @frames_played() == (old self).frames_played()
-  claim @checksums.size == min(@frames_played(), @log.complete.size)
-  claim (old @past).is_prefix_of(@past)
-  claim every event: Event {
-    @shows(event.frame, event.effect) == (old self).shows(event.frame, event.effect)
-  }
-
-  claim every event: Event {
-    events.count_of(event) == (old events).count_of(event) + once_if(@is_due(event, old self))
-  }
-
-  first = @frames_confirmed()
-  count = min(@log.complete.size - first, @history.size)
-  for at in 0..count {
-    invariant @checksums.size == first + at and @past.size == first + at + 1
-    invariant (old @past).is_prefix_of(@past)
-    invariant @confirmed == before(old @confirmed, @history, at)
-      and @confirmed.world == @past[first + at]
-    invariant at == 0 or @confirmed.row == @log.complete[first + at - 1]
-    invariant every frame in 0..first + at {
-      @past[frame + 1] == @past[frame].step(@log.complete[frame])
-    }
-
-    invariant every frame, value in @checksums {
-      value
-        == next_checksum(@checksums.get(frame - 1) else 0, @log.complete[frame], @past[frame + 1])
-    }
-
-    invariant every i in 0..at { @past[first + i + 1] == @history[i].world }
-    invariant every event: Event {
-      events.count_of(event)
-        == (old events).count_of(event) + once_if(
-          event.status is :confirmed
-            and event.frame < first + at
-            and happens_at(@history, event.frame - first, event.effect)
-        )
-    }
-
-    prove @log.is_best_row(@history[at].row, first + at, @confirmed.row)
-    prove @history[at].row == @log.complete[first + at]
-    @confirmed = @history[at]
-    @past = proof_only(@past + [@confirmed.world])
-    report_confirmed(edit events, first + at, @confirmed.world.latest)
-    @checksums.push(next_checksum(@checksums.last() else 0, @confirmed.row, @confirmed.world))
-  }
-
-  @history.remove_range(0, count)
-}
-
 fn Session.frames_confirmed(self) -> Size { @checksums.size }
 
 fn Session.present(self) -> Played { @history.last() else @confirmed }
@@ -360,6 +180,68 @@ fn Session.update(
     checksum: @checksums.last().map(value => Checksum { frame: @checksums.size - 1, value }),
     frames_replayed,
     waiting_for,
+  }
+}
+
+// Returns what the history's item at this position was played from.
+spec fn before(confirmed: Played, history: [Played], at: Int) -> Played {
+  history.get(at - 1) else confirmed
+}
+
+// Says that the history was played with every input that's known, and guesses only the others.
+spec fn Session.is_up_to_date(self) -> Bool {
+  every at, played in @history {
+    @log.is_best_row(played.row, @checksums.size + at, before(@confirmed, @history, at).row)
+  }
+}
+
+// Says that an update gives the present state, and has confirmed all that it can.
+spec fn Session.is_described_by(self, update: Update) -> Bool {
+  update.world == before(@confirmed, @history, @history.size).world
+    and update.frames_played == @checksums.size + @history.size
+    and update.frames_confirmed == @checksums.size
+    and update.frames_confirmed == min(update.frames_played, @log.complete.size)
+    and update.checksum == if @checksums.is_empty() { none } else { @checksum(@checksums.size - 1) }
+}
+
+// Says that an effect is part of the match as it now stands, in a confirmed frame or a later one.
+spec fn Session.shows(self, frame: Int, effect: Effect) -> Bool {
+  if frame < @checksums.size {
+    @past.get(frame + 1) is some(after) and after.latest.has(effect)
+  } else {
+    happens_at(@history, frame - @checksums.size, effect)
+  }
+}
+
+spec fn happens_at(history: [Played], at: Int, effect: Effect) -> Bool {
+  history.get(at) is some(played) and played.world.latest.has(effect)
+}
+
+// Says that the events are exactly what changed since `earlier`, with none repeated.
+spec fn Session.is_reported_by(self, events: [Event], earlier: Session) -> Bool {
+  every event: Event { events.count_of(event) == once_if(@is_due(event, earlier)) }
+}
+
+spec fn Session.is_due(self, event: Event, earlier: Session) -> Bool {
+  if event.status is :confirmed {
+    earlier.checksums.size <= event.frame < @checksums.size and @shows(event.frame, event.effect)
+  } else {
+    is_news(
+      event.status,
+      earlier.shows(event.frame, event.effect),
+      @shows(event.frame, event.effect),
+    )
+  }
+}
+
+// Says that nothing is confirmed while an input is missing for its frame, or for an earlier one.
+spec fn Session.justifies(self, events: [Event]) -> Bool {
+  every event in events {
+    if event.status is :confirmed {
+      every frame in 0..=event.frame {
+        every seat in 0..@log.player_count { @log.get(frame, seat) is not none }
+      }
+    }
   }
 }
 

@@ -1,0 +1,125 @@
+// The three changes that a session makes to its history: replay, play and confirm.
+
+part of rollback
+
+// Says that an event reports a difference between two histories that begin at frame `first`.
+spec fn is_change(event: Event, first: Int, earlier: [Played], history: [Played]) -> Bool {
+  at = event.frame - first
+  is_news(
+    event.status,
+    happens_at(earlier, at, event.effect),
+    happens_at(history, at, event.effect),
+  )
+}
+
+// Plays the history again from its first wrong guess, and returns how many frames that took.
+fn Session.replay(edit self, edit events: List<Event>) -> Size {
+  claim @is_up_to_date() and @history.size == old @history.size
+  claim every event: Event {
+    events.count_of(event)
+      == (old events).count_of(event)
+        + once_if(is_change(event, @checksums.size, old @history, @history))
+  }
+
+  first = @frames_confirmed()
+  var previous = @confirmed, count = 0
+  for at in 0..@history.size {
+    invariant @history.size == old @history.size and 0 <= count <= at
+    invariant previous == before(@confirmed, @history, at)
+    invariant count > 0 or previous == before(@confirmed, old @history, at)
+    invariant every i in at..@history.size { @history[i] == (old @history)[i] }
+    invariant every i in 0..at {
+      @history[i].world == before(@confirmed, @history, i).world.step(@history[i].row)
+    }
+
+    invariant every i in 0..at {
+      @log.is_best_row(@history[i].row, first + i, before(@confirmed, @history, i).row)
+    }
+
+    invariant every event: Event {
+      events.count_of(event)
+        == (old events).count_of(event) + once_if(is_change(event, first, old @history, @history))
+    }
+
+    frame = first + at
+    row = @log.best_row(frame, previous.row)
+    if count > 0 or row != @history[at].row {
+      next = previous.world.step(row)
+      report_played(edit events, frame, @history[at].world.latest, next.latest)
+      @history[at] = Played { row, world: next }
+      count += 1
+    }
+
+    previous = @history[at]
+  }
+
+  count
+}
+
+fn Session.play(edit self, edit events: List<Event>) {
+  proved require @is_up_to_date() and @frames_played() < @log.complete.size + @history_limit
+  claim @is_up_to_date() and @history.size == old @history.size + 1
+  claim every event: Event {
+    events.count_of(event)
+      == (old events).count_of(event)
+        + once_if(is_change(event, @checksums.size, old @history, @history))
+  }
+
+  previous = @present()
+  row = @log.best_row(@frames_played(), previous.row)
+  next = previous.world.step(row)
+  report_played(edit events, @frames_played(), Happenings {}, next.latest)
+  @history.push(Played { row, world: next })
+}
+
+// Confirms the frames whose inputs are all known.
+fn Session.confirm(edit self, edit events: List<Event>) {
+  proved require @is_up_to_date()
+  claim @is_up_to_date() and @frames_played() == (old self).frames_played()
+  claim @checksums.size == min(@frames_played(), @log.complete.size)
+  claim (old @past).is_prefix_of(@past)
+  claim every event: Event {
+    @shows(event.frame, event.effect) == (old self).shows(event.frame, event.effect)
+  }
+
+  claim every event: Event {
+    events.count_of(event) == (old events).count_of(event) + once_if(@is_due(event, old self))
+  }
+
+  first = @frames_confirmed()
+  count = min(@log.complete.size - first, @history.size)
+  for at in 0..count {
+    invariant @checksums.size == first + at and @past.size == first + at + 1
+    invariant (old @past).is_prefix_of(@past)
+    invariant @confirmed == before(old @confirmed, @history, at)
+      and @confirmed.world == @past[first + at]
+    invariant at == 0 or @confirmed.row == @log.complete[first + at - 1]
+    invariant every frame in 0..first + at {
+      @past[frame + 1] == @past[frame].step(@log.complete[frame])
+    }
+
+    invariant every frame, value in @checksums {
+      value
+        == next_checksum(@checksums.get(frame - 1) else 0, @log.complete[frame], @past[frame + 1])
+    }
+
+    invariant every i in 0..at { @past[first + i + 1] == @history[i].world }
+    invariant every event: Event {
+      events.count_of(event)
+        == (old events).count_of(event) + once_if(
+          event.status is :confirmed
+            and event.frame < first + at
+            and happens_at(@history, event.frame - first, event.effect)
+        )
+    }
+
+    prove @log.is_best_row(@history[at].row, first + at, @confirmed.row)
+    prove @history[at].row == @log.complete[first + at]
+    @confirmed = @history[at]
+    @past = proof_only(@past + [@confirmed.world])
+    report_confirmed(edit events, first + at, @confirmed.world.latest)
+    @checksums.push(next_checksum(@checksums.last() else 0, @confirmed.row, @confirmed.world))
+  }
+
+  @history.remove_range(0, count)
+}
