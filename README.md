@@ -1,3 +1,69 @@
 # Rollback for a Ball Game
 
-A library for Rust that runs a small networked ball game. It guesses missing inputs, replays when they arrive, and says which effects to keep or cancel.
+A library for Rust that runs a ball game for two to four players on a slow connection. It guesses the inputs that haven't arrived, replays when a guess proves wrong, and says which effects to keep or cancel. Your client keeps the sockets, the clock, sound and drawing.
+
+## Build it, and watch a match
+
+    stet release --lib rust rollback.stet -o dist/rust
+    cargo run --manifest-path hosts/rust/Cargo.toml
+    cargo run --manifest-path hosts/rust/Cargo.toml -- --watch
+
+Four bots play for a minute over a simulated network that delays, reorders, repeats and loses packets. `--watch` draws the match in the terminal. [hosts/rust/src/client.rs](hosts/rust/src/client.rs) is the part that a real client would copy.
+
+## Call it
+
+Add `stet_rollback = { path = "dist/rust" }` to your dependencies.
+
+```rust
+use stet_rollback::*;
+
+fn main() -> Result<(), Box<dyn std::error::Error>> {
+    let mut session = Session::new(2, 100)?; // Two players, and 100 frames of history.
+
+    // We run at the ball and kick. The last we heard, our friend was running out of the way.
+    session.add_input(&Input { frame: 0, player: 1, buttons: BUTTON_UP })?;
+    for frame in 0..100 {
+        session.add_input(&Input { frame, player: 0, buttons: BUTTON_RIGHT | BUTTON_KICK })?;
+        for event in session.advance()?.events {
+            println!("{event:?}"); // A kick and then a goal, both tentative.
+        }
+    }
+
+    // In fact they stopped at once, and blocked the shot.
+    session.add_input(&Input { frame: 1, player: 1, buttons: 0 })?;
+    let goal = Event { frame: 94, effect: Effect::Goal(Team::Left), status: Status::Canceled };
+    assert!(session.settle()?.events.contains(&goal));
+    Ok(())
+}
+```
+
+| Call | What it does |
+|-|-|
+| `Session::new(players, history_limit)` | Starts a match that plays at most `history_limit` frames beyond the confirmed ones. At 60 frames a second, 12 hides a delay of 200 ms. |
+| `add_input(&input)` | Records your buttons or a friend's. Any order is fine, and so are repeats. Different buttons for the same player and frame are refused. |
+| `advance()` | Call it once a tick. It mends wrong guesses, and then plays a frame or waits. It returns the present world, the events, the latest checksum, and whom it's waiting for. |
+| `settle()` | The same without a new frame, for a pause or the end of a match. |
+| `frames_played()` | The frame that your next input is for. After a wait it hasn't moved, so don't add another. |
+| `first_missing(player)` | The frame that a friend should resend from. |
+| `confirmed_world()` | The last world that no input can change. |
+| `checksum(frame)`, `compare(&theirs)` | Spot a disagreement. A checksum covers the whole match up to a confirmed frame, so you needn't send each one. |
+
+A missing input is guessed to be the same as in the frame before. Each kick, bounce, goal and kickoff is first `Tentative` (start it), and then `Confirmed` (keep it) or `Canceled` (stop it), perhaps in the same update. Its frame and effect identify it. Act on every event, in order.
+
+A tick's work grows with the number of unconfirmed frames. A session keeps each confirmed frame's buttons and checksum, which is about 3 MB for an hour. It also keeps every input that comes early, however early, so limit what you pass on from a peer that you don't trust. Checksums catch accidents, and not a client that lies.
+
+## What's proved
+
+- **Everyone confirms the same frames.** Two sessions with the same number of players, which were never given different buttons for the same player and frame, have the same world and checksum for each frame that both have confirmed. The order of arrival and the history limits make no difference.
+- **A goal is confirmed once,** in the update that confirms its frame, and only when everyone's inputs for that frame and all earlier ones are known. The same goes for other effects. A frame changes the score only by its goal.
+- **The world waits** exactly when one more frame would outrun its history, and otherwise plays one.
+- **A wrong guess leaves no trace.** Each update's world is what comes of playing from the start with every input that's known, and guessing only the others.
+- **Events are exactly what changed.** An effect is reported as tentative when it appears, and canceled when it disappears, once each time. A confirmed one is never canceled.
+- **An accepted input is never lost or changed,** and a refused one changes nothing.
+- **No index or arithmetic goes out of range,** apart from counts that would take more frames than could ever be played.
+
+## What's only tested
+
+The physics, including when a kick, bounce, goal or kickoff happens, and that they favor neither team. The order of events within an update. `first_missing` and `frames_replayed`. That different games get different checksums, which a 64-bit hash makes only very likely. The Rust caller, and the code that carries values to it.
+
+The tests compare sessions with a model that replays the whole match on each call, and [test/hosts.sh](test/hosts.sh) has Rust clients play whole matches.
