@@ -93,6 +93,12 @@ pub fn Player.bump(self, ball: Body) -> Push {
   push_away(@body, ball, (closing / apart * 3 / 2).clamp(0, top_speed))
 }
 
+// Returns the push that a player gives the ball. It's made of the code's own parts, so a claim that
+// uses it says what follows from the pushes, and not that they're right.
+pub spec fn Player.push_on(self, ball: Body, buttons: Buttons) -> Push {
+  if @kicks(ball, buttons) { push_away(@body, ball, kick_speed) } else { @bump(ball) }
+}
+
 fn distance(a: Body, b: Body) -> Int {
   ((a.x - b.x) * (a.x - b.x) + (a.y - b.y) * (a.y - b.y)).isqrt()
 }
@@ -111,6 +117,10 @@ fn limited(speed: Int) -> Speed { speed.clamp(-top_speed, top_speed) }
 
 // Moves the ball for a frame. The pushes are added up first, so their order doesn't matter.
 pub fn roll<n>(ball: Body, pushes: [Push; n]) -> Roll {
+  spec end = end_of_move(ball, pushes)
+  claim every team: Team { (result == :scored(team)) == end.is_goal_for(team) }
+  claim (result is :bounced(_)) == end.is_in_wall()
+
   dx = limited(ball.dx + pushes.sum(push => push.dx))
   dy = limited(ball.dy + pushes.sum(push => push.dy))
   (x, y) = (ball.x + dx, ball.y + dy)
@@ -132,3 +142,28 @@ pub fn roll<n>(ball: Body, pushes: [Push; n]) -> Roll {
 inline fn reflected(position: Int, wall: Int) -> Int { 2 * position.clamp(-wall, wall) - position }
 
 fn slowed(speed: Speed) -> Speed { speed * 63 / 64 }
+
+// A place that may be off the pitch.
+pub spec data Spot { x: Int, y: Int }
+
+// Returns where the ball's center would end its move if there were no walls.
+pub spec fn end_of_move(ball: Body, pushes: [Push]) -> Spot {
+  Spot {
+    x: ball.x + max(-top_speed, min(ball.dx + pushes.sum(push => push.dx), top_speed)),
+    y: ball.y + max(-top_speed, min(ball.dy + pushes.sum(push => push.dy), top_speed)),
+  }
+}
+
+// Says that a spot is past the line that a team attacks, and between the posts or level with one.
+pub spec fn Spot.is_goal_for(self, team: Team) -> Bool {
+  -goal_half_width <= @y <= goal_half_width and match team {
+    :left => @x > half_length
+    :right => @x < -half_length
+  }
+}
+
+// Says that a spot is neither on the pitch nor in a goal.
+pub spec fn Spot.is_in_wall(self) -> Bool {
+  is_on_pitch = -half_length <= @x <= half_length and -half_width <= @y <= half_width
+  not (is_on_pitch or @is_goal_for(:left) or @is_goal_for(:right))
+}

@@ -63,6 +63,27 @@ test "the ball slows, bounces off walls, and scores once it's past the line betw
     == :bounced(Body { x: 15_936, y: 3_001, dx: -63 })
 }
 
+test "a slanting shot is judged by where its move ends, at each of the four posts" {
+  (end, side) = (each(-1, 1), each(-1, 1))
+  inward = Body { x: end * 15_990, y: side * 3_064, dx: end * 64, dy: side * -64 }
+  expect roll_freely(inward) == :scored(if end == 1 { :left } else { :right })
+
+  outward = Body { ..inward, y: side * 2_937, dy: side * 64 }
+  expect roll_freely(outward)
+    == :bounced(Body { x: end * 15_946, y: side * 3_001, dx: end * -63, dy: side * 63 })
+}
+
+test "a touch in the last frame can turn a shot in, or wide" {
+  expect roll(Body { x: 16_000, y: 3_001, dx: 64 }, [Push { dy: -1 }]) == :scored(:left)
+  expect roll(Body { x: 16_000, y: 3_000, dx: 64 }, [Push { dy: 1 }])
+    == :bounced(Body { x: 15_936, y: 3_001, dx: -63 })
+}
+
+test "a ball that's hit into a corner comes back off both walls" {
+  expect roll_freely(Body { x: -15_990, y: -8_980, dx: -64, dy: -128 })
+    == :bounced(Body { x: -15_946, y: -8_892, dx: 63, dy: 126 })
+}
+
 test "pushes add up, to the ball's top speed" {
   expect roll(Body {}, [Push { dx: 400 }, Push { dx: -400 }]) == :rolled(Body {})
   expect roll(Body {}, [Push { dx: 400 }, Push { dx: 400 }]) == :rolled(Body { x: 600, dx: 590 })

@@ -1,7 +1,7 @@
 // The rules of the game. A frame's world depends only on the one before it and on the buttons.
 
 import bytes { Bytes }
-import ./pitch { Body, Buttons, Player, Push, Team }
+import ./pitch { Body, Buttons, Player, Push, Spot, Team }
 
 export const max_players: Int = 4
 
@@ -61,10 +61,32 @@ pub fn World.step(self, row: Row) -> World {
   claim result.score.right == @score.right + if result.latest.has(:goal(:right)) { 1 } else { 0 }
   claim if result.latest.goal is not none { @kickoff_in == 0 and result.kickoff_in > 0 }
 
+  // A ball that's in play scores or bounces by where its move ends, after everyone's pushes.
+  spec end = @end_of_move(row)
+  claim result.latest.has(:goal(:left)) == (@kickoff_in == 0 and end.is_goal_for(:left))
+  claim result.latest.has(:goal(:right)) == (@kickoff_in == 0 and end.is_goal_for(:right))
+  claim result.latest.has(:bounce) == (@kickoff_in == 0 and end.is_in_wall())
+
+  // No team concedes unless the ball was within a meter of its own goal's mouth.
+  claim if result.score.left != @score.left { @ball.x > 15_000 and -4_000 < @ball.y < 4_000 }
+  claim if result.score.right != @score.right { @ball.x < -15_000 and -4_000 < @ball.y < 4_000 }
+
   var next = World { ..self, latest: Happenings {} }
   for seat in 0..@player_count { next.players[seat] = @players[seat].run(row[seat]) }
   if @kickoff_in > 0 { next.count_down() } else { next.play_ball(row) }
   next
+}
+
+spec fn World.end_of_move(self, row: Row) -> Spot {
+  pitch.end_of_move(@ball, [@push_by(0, row), @push_by(1, row), @push_by(2, row), @push_by(3, row)])
+}
+
+spec fn World.push_by(self, seat: Seat, row: Row) -> Push {
+  if seat < @player_count {
+    @players[seat].run(row[seat]).push_on(@ball, row[seat])
+  } else {
+    Push {}
+  }
 }
 
 fn World.count_down(edit self) {
