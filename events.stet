@@ -47,7 +47,7 @@ pub fn report_played(edit events: List<Event>, frame: Size, before: Happenings, 
     events.count_of(event)
       == (old events).count_of(event) + once_if(
         event.frame == frame
-          and is_news(event.status, before.has(event.effect), after.has(event.effect))
+          and is_news(event.status, before.includes(event.effect), after.includes(event.effect))
       )
   }
 
@@ -57,7 +57,7 @@ pub fn report_played(edit events: List<Event>, frame: Size, before: Happenings, 
         == (old events).count_of(event) + once_if(
           all_effects[..at].has(event.effect)
             and event.frame == frame
-            and is_news(event.status, before.has(event.effect), after.has(event.effect))
+            and is_news(event.status, before.includes(event.effect), after.includes(event.effect))
         )
     }
 
@@ -74,7 +74,7 @@ pub fn report_confirmed(edit events: List<Event>, frame: Size, happened: Happeni
   claim every event: Event {
     events.count_of(event)
       == (old events).count_of(event) + once_if(
-        event.frame == frame and event.status is :confirmed and happened.has(event.effect)
+        event.frame == frame and event.status is :confirmed and happened.includes(event.effect)
       )
   }
 
@@ -85,7 +85,7 @@ pub fn report_confirmed(edit events: List<Event>, frame: Size, happened: Happeni
           all_effects[..at].has(event.effect)
             and event.frame == frame
             and event.status is :confirmed
-            and happened.has(event.effect)
+            and happened.includes(event.effect)
         )
     }
 

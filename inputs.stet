@@ -39,16 +39,25 @@ pub type InputLog {
 pub fn InputLog.new(player_count: PlayerCount) -> InputLog { InputLog { player_count } }
 
 pub fn InputLog.get(self, frame: Size, seat: Seat) -> Buttons? {
+  claim result == @accepted(frame, seat)
+
+  if seat >= @player_count { return none }
+  if frame < @complete.size { @complete[frame][seat] } else { @early.get((frame, seat)) }
+}
+
+// Returns the buttons that were accepted for a player and frame. Claims use this and the code uses
+// `get`, so that one slip can't change both.
+pub spec fn InputLog.accepted(self, frame: Size, seat: Seat) -> Buttons? {
   if seat < @player_count { look_up(@complete, @early, frame, seat) } else { none }
 }
 
-fn look_up(complete: [Row], early: Early, frame: Size, seat: Seat) -> Buttons? {
-  if frame < complete.size { complete[frame][seat] } else { early.get((frame, seat)) }
+spec fn look_up(complete: [Row], early: Early, frame: Size, seat: Seat) -> Buttons? {
+  if complete.get(frame) is some(row) { row[seat] } else { early.get((frame, seat)) }
 }
 
 pub spec fn InputLog.must_refuse(self, input: Input) -> Bool {
   input.player >= @player_count
-    or (@get(input.frame, input.player) is some(known) and known != input.buttons)
+    or (@accepted(input.frame, input.player) is some(known) and known != input.buttons)
 }
 
 // Says that this log has just what the earlier one has, and the input.
@@ -56,9 +65,9 @@ pub spec fn InputLog.is_with(self, earlier: InputLog, input: Input) -> Bool {
   every frame: Size {
     every seat: Seat {
       if frame == input.frame and seat == input.player {
-        @get(frame, seat) == input.buttons
+        @accepted(frame, seat) == input.buttons
       } else {
-        @get(frame, seat) == earlier.get(frame, seat)
+        @accepted(frame, seat) == earlier.accepted(frame, seat)
       }
     }
   }
@@ -120,7 +129,7 @@ pub fn InputLog.best_row(self, frame: Size, previous: Row) -> Row {
 }
 
 pub spec fn InputLog.is_best_row(self, row: Row, frame: Size, previous: Row) -> Bool {
-  every seat in 0..max_players { row[seat] == (@get(frame, seat) else previous[seat]) }
+  every seat in 0..max_players { row[seat] == (@accepted(frame, seat) else previous[seat]) }
 }
 
 // Returns the first frame that lacks this player's input.
@@ -138,7 +147,7 @@ pub fn InputLog.first_missing(self, seat: Seat) -> Size {
 pub fn InputLog.late_players(self) -> List<Seat> {
   claim not result.is_empty()
   claim every seat: Seat {
-    result.has(seat) == (seat < @player_count and @get(@complete.size, seat) is none)
+    result.has(seat) == (seat < @player_count and @accepted(@complete.size, seat) is none)
   }
 
   var late = List<Seat>()

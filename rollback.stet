@@ -70,7 +70,7 @@ export fn Session.new(player_count: PlayerCount, history_limit: Size) -> Session
   claim result.log.player_count == player_count and result.history_limit == history_limit
   claim result.frames_played() == 0
   claim every frame: Size {
-    every seat: Seat { result.log.get(frame, seat) is none }
+    every seat: Seat { result.log.accepted(frame, seat) is none }
   }
 
   start = Played { row: no_buttons, world: World { player_count } }
@@ -136,7 +136,11 @@ export fn Session.settle(edit self) -> Update {
 }
 
 // Returns how many frames have been played, which is also the number of the next one.
-export fn Session.frames_played(self) -> Size { @frames_confirmed() + @history.size }
+export fn Session.frames_played(self) -> Size {
+  claim result == @checksums.size + @history.size
+
+  @frames_confirmed() + @history.size
+}
 
 // Returns the world after the last confirmed frame. No later input can change it.
 export fn Session.confirmed_world(self) -> World {
@@ -207,14 +211,14 @@ spec fn Session.is_described_by(self, update: Update) -> Bool {
 // Says that an effect is part of the match as it now stands, in a confirmed frame or a later one.
 spec fn Session.shows(self, frame: Int, effect: Effect) -> Bool {
   if frame < @checksums.size {
-    @past.get(frame + 1) is some(after) and after.latest.has(effect)
+    @past.get(frame + 1) is some(after) and after.latest.includes(effect)
   } else {
     happens_at(@history, frame - @checksums.size, effect)
   }
 }
 
 spec fn happens_at(history: [Played], at: Int, effect: Effect) -> Bool {
-  history.get(at) is some(played) and played.world.latest.has(effect)
+  history.get(at) is some(played) and played.world.latest.includes(effect)
 }
 
 // Says that the events are exactly what changed since `earlier`, with none repeated.
@@ -239,7 +243,7 @@ spec fn Session.justifies(self, events: [Event]) -> Bool {
   every event in events {
     if event.status is :confirmed {
       every frame in 0..=event.frame {
-        every seat in 0..@log.player_count { @log.get(frame, seat) is not none }
+        every seat in 0..@log.player_count { @log.accepted(frame, seat) is not none }
       }
     }
   }
@@ -251,13 +255,13 @@ pub proof fn clients_agree(a: Session, b: Session, frames: Size) {
   require a.log.player_count == b.log.player_count
   require every frame: Size {
     every seat: Seat {
-      a.log.get(frame, seat) is none
-        or b.log.get(frame, seat) is none
-        or a.log.get(frame, seat) == b.log.get(frame, seat)
+      a.log.accepted(frame, seat) is none
+        or b.log.accepted(frame, seat) is none
+        or a.log.accepted(frame, seat) == b.log.accepted(frame, seat)
     }
   }
 
-  require frames <= a.frames_confirmed() and frames <= b.frames_confirmed()
+  require frames <= a.checksums.size and frames <= b.checksums.size
   decreases frames
 
   claim a.past[frames] == b.past[frames]

@@ -57,15 +57,23 @@ const lineup: [Player; max_players] = [
 // Returns the world a frame later.
 pub fn World.step(self, row: Row) -> World {
   // A team's score changes only by a goal that's reported, and the ball is dead after one.
-  claim result.score.left == @score.left + if result.latest.has(:goal(:left)) { 1 } else { 0 }
-  claim result.score.right == @score.right + if result.latest.has(:goal(:right)) { 1 } else { 0 }
+  claim result.score.left == @score.left + if result.latest.includes(:goal(:left)) { 1 } else { 0 }
+  claim result.score.right
+    == @score.right + if result.latest.includes(:goal(:right)) { 1 } else { 0 }
   claim if result.latest.goal is not none { @kickoff_in == 0 and result.kickoff_in > 0 }
 
   // A ball that's in play scores or bounces by where its move ends, after everyone's pushes.
-  spec end = @end_of_move(row)
-  claim result.latest.has(:goal(:left)) == (@kickoff_in == 0 and end.is_goal_for(:left))
-  claim result.latest.has(:goal(:right)) == (@kickoff_in == 0 and end.is_goal_for(:right))
-  claim result.latest.has(:bounce) == (@kickoff_in == 0 and end.is_in_wall())
+  spec end = @after_runs(row).end_of_move(row)
+  claim result.latest.includes(:goal(:left)) == (@kickoff_in == 0 and end.is_goal_for(:left))
+  claim result.latest.includes(:goal(:right)) == (@kickoff_in == 0 and end.is_goal_for(:right))
+  claim result.latest.includes(:bounce) == (@kickoff_in == 0 and end.is_in_wall())
+
+  // A kick is reported just when a player makes one, and a kickoff when the countdown runs out.
+  claim every seat: Seat {
+    result.latest.includes(:kick(seat)) == @after_runs(row).is_kicked_by(seat, row)
+  }
+
+  claim result.latest.includes(:kickoff) == (@kickoff_in == 1)
 
   // No team concedes unless the ball was within a meter of its own goal's mouth.
   claim if result.score.left != @score.left { @ball.x > 15_000 and -4_000 < @ball.y < 4_000 }
@@ -73,8 +81,22 @@ pub fn World.step(self, row: Row) -> World {
 
   var next = World { ..self, latest: Happenings {} }
   for seat in 0..@player_count { next.players[seat] = @players[seat].run(row[seat]) }
+  prove next.players == @after_runs(row).players
   if @kickoff_in > 0 { next.count_down() } else { next.play_ball(row) }
   next
+}
+
+// Returns the world partway through a frame, when the players have moved and the ball hasn't.
+spec fn World.after_runs(self, row: Row) -> World {
+  World { ..self, players: [@runner(0, row), @runner(1, row), @runner(2, row), @runner(3, row)] }
+}
+
+spec fn World.runner(self, seat: Seat, row: Row) -> Player {
+  if seat < @player_count { @players[seat].run(row[seat]) } else { @players[seat] }
+}
+
+spec fn World.is_kicked_by(self, seat: Seat, row: Row) -> Bool {
+  seat < @player_count and @kickoff_in == 0 and @players[seat].kicks(@ball, row[seat])
 }
 
 spec fn World.end_of_move(self, row: Row) -> Spot {
@@ -82,11 +104,7 @@ spec fn World.end_of_move(self, row: Row) -> Spot {
 }
 
 spec fn World.push_by(self, seat: Seat, row: Row) -> Push {
-  if seat < @player_count {
-    @players[seat].run(row[seat]).push_on(@ball, row[seat])
-  } else {
-    Push {}
-  }
+  if seat < @player_count { @players[seat].push_on(@ball, row[seat]) } else { Push {} }
 }
 
 fn World.count_down(edit self) {
@@ -100,6 +118,13 @@ fn World.count_down(edit self) {
 }
 
 fn World.play_ball(edit self, row: Row) {
+  proved require @kickoff_in == 0 and @latest == Happenings {}
+  claim every seat: Seat { @latest.kicks[seat] == (old self).is_kicked_by(seat, row) }
+
+  spec end = (old self).end_of_move(row)
+  claim every team: Team { @latest.includes(:goal(team)) == end.is_goal_for(team) }
+  claim @latest.includes(:bounce) == end.is_in_wall()
+
   var pushes = [Push {}; max_players]
   for seat in 0..@player_count {
     edit player = @players[seat]
@@ -125,7 +150,18 @@ fn World.award_goal(edit self, team: Team) {
   @latest.goal = team
 }
 
+// Says that an effect happened. Claims use this and the code uses `has`, so that one slip can't
+// change both.
+pub spec fn Happenings.includes(self, effect: Effect) -> Bool {
+  (@kickoff and effect is :kickoff)
+    or (effect is :kick(seat) and @kicks[seat])
+    or (@bounce and effect is :bounce)
+    or (@goal is some(team) and effect == :goal(team))
+}
+
 pub fn Happenings.has(self, effect: Effect) -> Bool {
+  claim result == @includes(effect)
+
   match effect {
     :kick(seat) => @kicks[seat]
     :bounce => @bounce
