@@ -134,13 +134,39 @@ pub spec fn InputLog.is_best_row(self, row: Row, frame: Size, previous: Row) -> 
 
 // Returns the first frame that lacks this player's input.
 pub fn InputLog.first_missing(self, seat: Seat) -> Size {
+  proved require seat < @player_count
+  claim @is_first_missing(result, seat)
+
   // It can't be any later than this, even if all the early inputs are this player's.
   latest = @complete.size + @early.size
   for frame in @complete.size..latest {
     if @get(frame, seat) is none { return frame }
   }
 
+  proof run_fits(@early, seat, @complete.size, latest)
   latest
+}
+
+// A player's unbroken run of early inputs is no longer than all the early inputs together.
+proof fn run_fits(early: Early, seat: Seat, first: Size, last: Size) {
+  spec is_unbroken = every frame in first..=last { early.has((frame, seat)) }
+  claim if is_unbroken { last - first < early.size }
+
+  if is_unbroken {
+    spec frames = early.keys().map(key => Int(key.0))
+    prove every frame in first..=last { frames.has(frame) } by {
+      prove early.has((frame, seat))
+      prove early.keys().has((frame, seat))
+    }
+
+    pigeonhole(range_list(first, last + 1), frame => frame, frames)
+  }
+}
+
+// Says that this player's input is missing for the frame, and for no earlier one.
+pub spec fn InputLog.is_first_missing(self, frame: Size, seat: Seat) -> Bool {
+  @accepted(frame, seat) is none
+    and every earlier in 0..frame { @accepted(earlier, seat) is not none }
 }
 
 // Returns the players that the first incomplete frame has no input from.

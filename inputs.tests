@@ -33,3 +33,45 @@ test "an input from the far future takes no more room than any other" {
 test "only missing buttons are guessed" {
   expect log_of([(4, 1, 0), (5, 0, 8)]).best_row(4, [1, 2, 0, 0]) == [1, 0, 0, 0]
 }
+
+test "the first missing frame counts only that player's inputs, and stops at a gap" {
+  expect log_of([(0, 1, 1), (1, 1, 1), (2, 1, 1)]).first_missing(1) == 3
+  expect log_of([(0, 1, 1), (1, 1, 1), (2, 1, 1)]).first_missing(0) == 0
+  expect log_of([(0, 1, 1), (1, 0, 1), (2, 1, 1)]).first_missing(1) == 1
+  expect log_of([(0, 1, 1), (1 << 56, 1, 1)]).first_missing(1) == 1
+}
+
+// With so few of each, inputs often repeat, conflict and complete a row.
+type FewFrames = Int where 0 <= it < 4
+type FewButtons = u8 where it < 2
+
+test "a log agrees with a plain list of the inputs that came first" (
+  player_count: PlayerCount,
+  arrivals: List<(FewFrames, Seat, FewButtons)>,
+) {
+  var log = InputLog(player_count), kept = List<Input>()
+  for (frame, player, buttons) in arrivals {
+    input = Input { frame, player, buttons }
+    if player >= player_count {
+      expect log.add(input) fails :no_such_player
+    } else if buttons_in(kept, frame, player) is some(first) and first != buttons {
+      expect log.add(input) fails :conflict
+    } else {
+      log.add(input)
+      kept.push_unique(input)
+    }
+
+    expect log.complete.size * player_count + log.early.size == kept.size
+    for seat in 0..player_count {
+      for at in 0..=4 { expect log.get(at, seat) == buttons_in(kept, at, seat) }
+
+      var gap = 0
+      while buttons_in(kept, gap, seat) is not none { gap += 1 }
+      expect log.first_missing(seat) == gap
+    }
+  }
+}
+
+fn buttons_in(inputs: [Input], frame: Size, player: Seat) -> Buttons? {
+  inputs.first_where(input => input.frame == frame and input.player == player)?.buttons
+}

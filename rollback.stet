@@ -94,6 +94,14 @@ export fn Session.add_input(edit self, input: Input) fails BadInput {
 
 // Returns the first frame that lacks this player's input, which is where they should resend from.
 export fn Session.first_missing(self, player: Seat) -> Size fails BadInput {
+  claim fails == (player >= @log.player_count)
+  claim if succeeds { @log.is_first_missing(result, player) }
+
+  // A player whom the world may have to wait for is asked for the very frame that holds it up.
+  claim if succeeds and @log.accepted(@log.complete.size, player) is none {
+    result == @log.complete.size
+  }
+
   if player >= @log.player_count { fail :no_such_player }
   @log.first_missing(player)
 }
