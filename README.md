@@ -48,7 +48,7 @@ fn main() -> Result<(), Box<dyn std::error::Error>> {
 | `confirmed_world()` | The last world that no input can change. |
 | `checksum(frame)`, `compare(&theirs)` | Spot a disagreement. A checksum covers the whole match up to a confirmed frame, so you needn't send each one. |
 
-A missing input is guessed to be the same as in the frame before. Each kick, bounce, goal and kickoff is first `Tentative` (start it), and then `Confirmed` (keep it) or `Canceled` (stop it), perhaps in the same update. Its frame and effect identify it. Act on every event, in order.
+A missing input is guessed to be the same as in the frame before. Each kick, bounce, goal and kickoff is first `Tentative` (start it), and then `Confirmed` (keep it) or `Canceled` (stop it), perhaps in the same update. Its frame and effect identify it. Act on every event, in order. An update gives its tentative and canceled events first, and then its confirmed ones. Each of those two groups goes by frame, and within a frame the order is kickoff, kicks by seat, bounce, the left team's goal, the right team's goal.
 
 A tick's work grows with the number of unconfirmed frames. A session keeps each confirmed frame's buttons and checksum, which is about 3 MB for an hour. It also keeps every input that comes early, however early, so limit what you pass on from a peer that you don't trust. Checksums catch accidents, and not a client that lies.
 

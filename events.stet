@@ -40,9 +40,47 @@ pub spec fn is_news(status: Status, happened: Bool, happens: Bool) -> Bool {
   }
 }
 
+// Returns where an effect comes among those of its frame. This doesn't use `all_effects`, so that
+// it can judge that list's order.
+spec fn rank(effect: Effect) -> Int {
+  match effect {
+    :kickoff => 0
+    :kick(seat) => 1 + seat
+    :bounce => 5
+    :goal(:left) => 6
+    :goal(:right) => 7
+  }
+}
+
+// Confirmed events come after the others. Each of those groups goes by frame, and then by effect.
+spec fn Event.precedes(self, other: Event) -> Bool {
+  if (@status is :confirmed) != (other.status is :confirmed) { return other.status is :confirmed }
+  if @frame != other.frame { @frame < other.frame } else { rank(@effect) < rank(other.effect) }
+}
+
+pub spec fn are_in_order(events: [Event]) -> Bool {
+  every later in 0..events.size {
+    every earlier in 0..later { events[earlier].precedes(events[later]) }
+  }
+}
+
+// Says that the events are in order, and that changes to this frame could come next.
+pub spec fn can_add_changes(events: [Event], frame: Int) -> Bool {
+  are_in_order(events)
+    and every event in events { event.status is not :confirmed and event.frame < frame }
+}
+
+// Says that the events are in order, and that confirmations of this frame could come next.
+pub spec fn can_add_confirmations(events: [Event], frame: Int) -> Bool {
+  are_in_order(events)
+    and every event in events { event.status is not :confirmed or event.frame < frame }
+}
+
 // Reports how playing a frame changed what happens in it. An effect that survives a replay isn't
 // mentioned, so its sound isn't started twice.
 pub fn report_played(edit events: List<Event>, frame: Size, before: Happenings, after: Happenings) {
+  proved require can_add_changes(events, frame)
+  claim can_add_changes(events, frame + 1)
   claim every event: Event {
     events.count_of(event)
       == (old events).count_of(event) + once_if(
@@ -61,6 +99,9 @@ pub fn report_played(edit events: List<Event>, frame: Size, before: Happenings, 
         )
     }
 
+    invariant can_add_changes(events, frame + 1)
+    invariant every event in events { event.frame < frame or rank(event.effect) < at }
+
     if before.has(effect) == after.has(effect) { continue }
     events.push(Event {
       frame,
@@ -71,6 +112,8 @@ pub fn report_played(edit events: List<Event>, frame: Size, before: Happenings, 
 }
 
 pub fn report_confirmed(edit events: List<Event>, frame: Size, happened: Happenings) {
+  proved require can_add_confirmations(events, frame)
+  claim can_add_confirmations(events, frame + 1)
   claim every event: Event {
     events.count_of(event)
       == (old events).count_of(event) + once_if(
@@ -87,6 +130,11 @@ pub fn report_confirmed(edit events: List<Event>, frame: Size, happened: Happeni
             and event.status is :confirmed
             and happened.includes(event.effect)
         )
+    }
+
+    invariant can_add_confirmations(events, frame + 1)
+    invariant every event in events {
+      event.status is not :confirmed or event.frame < frame or rank(event.effect) < at
     }
 
     if happened.has(effect) { events.push(Event { frame, effect, status: :confirmed }) }

@@ -14,6 +14,8 @@ spec fn is_change(event: Event, first: Int, earlier: [Played], history: [Played]
 
 // Plays the history again from its first wrong guess, and returns how many frames that took.
 fn Session.replay(edit self, edit events: List<Event>) -> Size {
+  proved require events.is_empty()
+  claim can_add_changes(events, @frames_played())
   claim @is_up_to_date() and @history.size == old @history.size
   claim every event: Event {
     events.count_of(event)
@@ -41,6 +43,8 @@ fn Session.replay(edit self, edit events: List<Event>) -> Size {
         == (old events).count_of(event) + once_if(is_change(event, first, old @history, @history))
     }
 
+    invariant can_add_changes(events, first + at)
+
     frame = first + at
     row = @log.best_row(frame, previous.row)
     if count > 0 or row != @history[at].row {
@@ -58,6 +62,8 @@ fn Session.replay(edit self, edit events: List<Event>) -> Size {
 
 fn Session.play(edit self, edit events: List<Event>) {
   proved require @is_up_to_date() and @frames_played() < @log.complete.size + @history_limit
+  proved require can_add_changes(events, @frames_played())
+  claim can_add_changes(events, @frames_played())
   claim @is_up_to_date() and @history.size == old @history.size + 1
   claim every event: Event {
     events.count_of(event)
@@ -74,7 +80,8 @@ fn Session.play(edit self, edit events: List<Event>) {
 
 // Confirms the frames whose inputs are all known.
 fn Session.confirm(edit self, edit events: List<Event>) {
-  proved require @is_up_to_date()
+  proved require @is_up_to_date() and can_add_changes(events, @frames_played())
+  claim are_in_order(events)
   claim @is_up_to_date() and @frames_played() == (old self).frames_played()
   claim @checksums.size == min(@frames_played(), @log.complete.size)
   claim (old @past).is_prefix_of(@past)
@@ -112,6 +119,8 @@ fn Session.confirm(edit self, edit events: List<Event>) {
             and happens_at(@history, event.frame - first, event.effect)
         )
     }
+
+    invariant can_add_confirmations(events, first + at)
 
     prove @log.is_best_row(@history[at].row, first + at, @confirmed.row)
     prove @history[at].row == @log.complete[first + at]

@@ -4,7 +4,10 @@
 must only panic explicitly
 
 import ./checksums { Checksum, Verdict, next_checksum }
-import ./events { Event, is_news, once_if, report_confirmed, report_played }
+import ./events {
+  Event, are_in_order, can_add_changes, can_add_confirmations, is_news, once_if, report_confirmed,
+  report_played,
+}
 import ./inputs { BadInput, Input, InputLog }
 import ./world { Effect, Happenings, PlayerCount, Row, Seat, World, max_players }
 
@@ -111,6 +114,7 @@ export fn Session.first_missing(self, player: Seat) -> Size fails BadInput {
 export fn Session.advance(edit self) -> Update {
   claim @is_up_to_date() and @is_described_by(result)
   claim @is_reported_by(result.events, old self) and @justifies(result.events)
+  claim are_in_order(result.events) and (old self).can_obey(result.events, self)
   claim identical(@log, old @log) and @history_limit == old @history_limit
   claim (old @past).is_prefix_of(@past)
 
@@ -126,6 +130,7 @@ export fn Session.advance(edit self) -> Update {
   has_room = @frames_played() < @log.complete.size + @history_limit
   if has_room { @play(edit events) }
   @confirm(edit events)
+  proof ordered_reports_can_be_obeyed(old self, self, events)
   @update(events, frames_replayed, if has_room { [] } else { @log.late_players() })
 }
 
@@ -133,6 +138,7 @@ export fn Session.advance(edit self) -> Update {
 export fn Session.settle(edit self) -> Update {
   claim @is_up_to_date() and @is_described_by(result)
   claim @is_reported_by(result.events, old self) and @justifies(result.events)
+  claim are_in_order(result.events) and (old self).can_obey(result.events, self)
   claim identical(@log, old @log) and @history_limit == old @history_limit
   claim (old @past).is_prefix_of(@past)
   claim result.frames_played == (old self).frames_played()
@@ -140,6 +146,7 @@ export fn Session.settle(edit self) -> Update {
   var events = List<Event>()
   frames_replayed = @replay(edit events)
   @confirm(edit events)
+  proof ordered_reports_can_be_obeyed(old self, self, events)
   @update(events, frames_replayed, [])
 }
 
@@ -246,6 +253,28 @@ spec fn Session.is_due(self, event: Event, earlier: Session) -> Bool {
   }
 }
 
+// Says that a caller who acts on the events in order never starts an effect that's running, never
+// keeps or stops one that isn't, and is left running just those of `later`'s unconfirmed frames.
+spec fn Session.can_obey(self, events: [Event], later: Session) -> Bool {
+  each_makes_sense = every at, event in events {
+    @is_running(event.frame, event.effect, events[..at]) == (event.status is not :tentative)
+  }
+
+  each_makes_sense and every event: Event {
+    @is_running(event.frame, event.effect, events)
+      == later.is_running(event.frame, event.effect, [])
+  }
+}
+
+// Says that an effect has been started, and neither kept nor stopped, once a caller has acted on
+// the updates that led to this session, and then on `done`.
+spec fn Session.is_running(self, frame: Size, effect: Effect, done: [Event]) -> Bool {
+  was_running = frame >= @checksums.size and @shows(frame, effect)
+  (was_running or done.has(Event { frame, effect, status: :tentative }))
+    and not done.has(Event { frame, effect, status: :confirmed })
+    and not done.has(Event { frame, effect, status: :canceled })
+}
+
 // Says that nothing is confirmed while an input is missing for its frame, or for an earlier one.
 spec fn Session.justifies(self, events: [Event]) -> Bool {
   every event in events {
@@ -254,6 +283,23 @@ spec fn Session.justifies(self, events: [Event]) -> Bool {
         every seat in 0..@log.player_count { @log.accepted(frame, seat) is not none }
       }
     }
+  }
+}
+
+proof fn ordered_reports_can_be_obeyed(earlier: Session, later: Session, events: [Event]) {
+  require later.is_reported_by(events, earlier) and are_in_order(events)
+  require earlier.past.is_prefix_of(later.past)
+  claim earlier.can_obey(events, later)
+
+  prove every event: Event { events.has(event) == later.is_due(event, earlier) }
+  prove every at, event in events {
+    earlier.is_running(event.frame, event.effect, events[..at]) == (event.status is not :tentative)
+  } by {
+    spec start = Event { ..event, status: :tentative }
+    prove later.is_due(event, earlier)
+    prove not events[..at].has(Event { ..event, status: :confirmed })
+    prove not events[..at].has(Event { ..event, status: :canceled })
+    prove events[..at].has(start) == (event.status is :confirmed and events.has(start))
   }
 }
 

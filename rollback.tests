@@ -147,6 +147,18 @@ test "an effect that needed no guess is started and confirmed in one update" {
   expect session.advance_by(kick.frame + 1).events == [kick, Event { ..kick, status: :confirmed }]
 }
 
+test "an update gives a replay's changes by frame, and then its confirmations by frame" {
+  var session = open_goal()
+  _ = session.advance_by(100)
+  session.hold(1, 0, 1, 100)
+
+  second_kick = Event { ..kick, frame: 46 }
+  bounce = Event { frame: 74, effect: :bounce, status: :tentative }
+  changes: List<Event> = [second_kick, bounce, Event { ..goal, status: :canceled }]
+  confirmations = [kick, second_kick, bounce].map(event => Event { ..event, status: :confirmed })
+  expect session.settle().events == changes + confirmations
+}
+
 test "only confirmed frames have checksums" {
   var behind = open_goal(), ahead = open_goal()
   expect behind.settle().checksum is none
