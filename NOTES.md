@@ -13,11 +13,12 @@
 5. Every effect that I'm told to start is confirmed or canceled by the time its frame is confirmed, and never both.
 6. An input that was accepted is never lost or changed.
 7. If our games agree then so do our checksums, and if they don't, the checksums show it.
+8. A new build gives the same checksums as an old one, so we needn't all update at once.
 
 ## Other rules
 - Opposite buttons cancel out, and running diagonally is no faster. Walls stop players, and players pass through each other.
 - Holding kick kicks a ball that's within reach, straight away from the player, at most once in 15 frames. A ball that's exactly under a player's center isn't pushed.
 - Kicks and bumps in the same frame add up, to a top speed along each axis, so no seat or team is favored.
 - A goal is scored when the ball's center ends a move past the end line, and between the posts or level with one. Own goals count.
-- After a goal the ball is dead for 60 frames, while the players can still run. Then everyone lines up again.
+- After a goal the ball is dead for 60 frames, while the players can still run. It lies on the end line, level with where its last move began. Then everyone lines up again.
 - The first input to arrive for a player and frame stands. A friend who sends different buttons to different clients is caught by the checksums.

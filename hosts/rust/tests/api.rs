@@ -122,4 +122,7 @@ fn an_hour_can_arrive_backward_after_a_minute_of_guesses() {
     assert_eq!(update.frames_confirmed, HOUR);
     assert_eq!(update.world, expected.world);
     assert_eq!(update.checksum, expected.checksum);
+
+    // This was recorded from the first version, like those in tests/compatibility.tests.
+    assert_eq!(update.checksum.unwrap().value, 91895437805612235);
 }
