@@ -15,6 +15,7 @@ spec fn is_change(event: Event, first: Int, earlier: [Played], history: [Played]
 // Plays the history again from its first wrong guess, and returns how many frames that took.
 fn Session.replay(edit self, edit events: List<Event>) -> Size {
   proved require events.is_empty()
+  claim (old self).must_replay(result)
   claim can_add_changes(events, @frames_played())
   claim @is_up_to_date() and @history.size == old @history.size
   claim every event: Event {
@@ -29,6 +30,8 @@ fn Session.replay(edit self, edit events: List<Event>) -> Size {
     invariant @history.size == old @history.size and 0 <= count <= at
     invariant previous == before(@confirmed, @history, at)
     invariant count > 0 or previous == before(@confirmed, old @history, at)
+    invariant every i in 0..at - count { (old self).is_right_at(i) }
+    invariant count == 0 or not (old self).is_right_at(at - count)
     invariant every i in at..@history.size { @history[i] == (old @history)[i] }
     invariant every i in 0..at {
       @history[i].world == before(@confirmed, @history, i).world.step(@history[i].row)

@@ -75,6 +75,12 @@ pub fn Player.run(self, buttons: Buttons) -> Player {
 fn eased(speed: Speed, wanted: Speed) -> Speed { wanted + (speed - wanted) * 3 / 4 }
 
 pub fn Player.kicks(self, ball: Body, buttons: Buttons) -> Bool {
+  // The distance is rounded down to a whole millimeter.
+  spec across = ball.x - @body.x
+  spec down = ball.y - @body.y
+  spec is_in_reach = across * across + down * down < (kick_reach + 1) * (kick_reach + 1)
+  claim result == ((buttons & button_kick) == button_kick and @cooldown == 0 and is_in_reach)
+
   is_held(buttons, button_kick) and @cooldown == 0 and distance(@body, ball) <= kick_reach
 }
 

@@ -117,6 +117,7 @@ export fn Session.advance(edit self) -> Update {
   claim are_in_order(result.events) and (old self).can_obey(result.events, self)
   claim identical(@log, old @log) and @history_limit == old @history_limit
   claim (old @past).is_prefix_of(@past)
+  claim (old self).must_replay(result.frames_replayed)
 
   // It waits exactly when one more frame would be too many to undo.
   spec must_wait = old (@frames_played() + 1 - @log.complete.size > @history_limit)
@@ -124,6 +125,14 @@ export fn Session.advance(edit self) -> Update {
   claim result.waiting_for.is_empty() == not must_wait
   claim if must_wait { result.waiting_for == @log.late_players() }
   claim result.frames_played - result.frames_confirmed <= @history_limit
+
+  // The new frame is played with the buttons that were given for it, whoever else is late.
+  claim must_wait or every seat: Seat {
+    if Size.of(result.frames_played - 1) is some(frame)
+        and @log.accepted(frame, seat) is some(buttons) {
+      before(@confirmed, @history, @history.size).row[seat] == buttons
+    }
+  }
 
   var events = List<Event>()
   frames_replayed = @replay(edit events)
@@ -141,7 +150,8 @@ export fn Session.settle(edit self) -> Update {
   claim are_in_order(result.events) and (old self).can_obey(result.events, self)
   claim identical(@log, old @log) and @history_limit == old @history_limit
   claim (old @past).is_prefix_of(@past)
-  claim result.frames_played == (old self).frames_played()
+  claim (old self).must_replay(result.frames_replayed)
+  claim result.frames_played == (old self).frames_played() and result.waiting_for.is_empty()
 
   var events = List<Event>()
   frames_replayed = @replay(edit events)
@@ -212,6 +222,19 @@ spec fn Session.is_up_to_date(self) -> Bool {
   every at, played in @history {
     @log.is_best_row(played.row, @checksums.size + at, before(@confirmed, @history, at).row)
   }
+}
+
+// Says that this many frames have been played from the first wrong guess on.
+spec fn Session.must_replay(self, count: Int) -> Bool {
+  right = @history.size - count
+  0 <= right
+    and (every at in 0..right { @is_right_at(at) })
+    and (count == 0 or not @is_right_at(right))
+}
+
+spec fn Session.is_right_at(self, at: Int) -> Bool {
+  @history.get(at) is some(played)
+    and @log.is_best_row(played.row, @checksums.size + at, before(@confirmed, @history, at).row)
 }
 
 // Says that an update gives the present state, and has confirmed all that it can.

@@ -75,6 +75,10 @@ pub fn World.step(self, row: Row) -> World {
 
   claim result.latest.includes(:kickoff) == (@kickoff_in == 1)
 
+  // Each player moves by their own buttons alone, unless they're lining up.
+  claim @kickoff_in == 1
+    or every seat: Seat { result.players[seat].body == @runner(seat, row).body }
+
   // No team concedes unless the ball was within a meter of its own goal's mouth.
   claim if result.score.left != @score.left { @ball.x > 15_000 and -4_000 < @ball.y < 4_000 }
   claim if result.score.right != @score.right { @ball.x < -15_000 and -4_000 < @ball.y < 4_000 }
@@ -120,6 +124,7 @@ fn World.count_down(edit self) {
 fn World.play_ball(edit self, row: Row) {
   proved require @kickoff_in == 0 and @latest == Happenings {}
   claim every seat: Seat { @latest.kicks[seat] == (old self).is_kicked_by(seat, row) }
+  claim every seat: Seat { @players[seat].body == (old @players)[seat].body }
 
   spec end = (old self).end_of_move(row)
   claim every team: Team { @latest.includes(:goal(team)) == end.is_goal_for(team) }

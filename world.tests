@@ -18,6 +18,16 @@ test "a kick is reported for just the frame that it's made in" {
   expect kicked.step(idle).latest == Happenings {}
 }
 
+test "holding kick kicks once in 15 frames, if the ball stays within reach" {
+  var world = World { player_count: 2 }, kicked_at = List<Int>()
+  for frame in 0..40 {
+    world = World { ..world, ball: Body { x: 3_000 } }.step([0, button_kick, 0, 0])
+    if world.latest.kicks[1] { kicked_at.push(frame) }
+  }
+
+  expect kicked_at == [0, 15, 30]
+}
+
 test "a bounce is reported" {
   bounced = World { player_count: 2, ball: Body { y: 9_000, dy: 9 } }.step(idle)
   expect bounced.latest == Happenings { bounce: true }
