@@ -100,7 +100,6 @@ pub fn report_played(edit events: List<Event>, frame: Size, before: Happenings, 
     }
 
     invariant can_add_changes(events, frame + 1)
-    invariant every event in events { event.frame < frame or rank(event.effect) < at }
 
     if before.has(effect) == after.has(effect) { continue }
     events.push(Event {
@@ -133,9 +132,6 @@ pub fn report_confirmed(edit events: List<Event>, frame: Size, happened: Happeni
     }
 
     invariant can_add_confirmations(events, frame + 1)
-    invariant every event in events {
-      event.status is not :confirmed or event.frame < frame or rank(event.effect) < at
-    }
 
     if happened.has(effect) { events.push(Event { frame, effect, status: :confirmed }) }
   }

@@ -87,6 +87,7 @@ pub fn InputLog.add(edit self, input: Input) fails BadInput {
   @early[(input.frame, input.player)] = input.buttons
   spec added = self
   while take_row(edit @early, @complete.size, @player_count) is some(row) {
+    // Moving a row from `early` to `complete` changes nobody's buttons.
     invariant every frame: Size {
       every seat: Seat {
         if seat < @player_count {
@@ -154,11 +155,7 @@ proof fn run_fits(early: Early, seat: Seat, first: Size, last: Size) {
 
   if is_unbroken {
     spec frames = early.keys().map(key => Int(key.0))
-    prove every frame in first..=last { frames.has(frame) } by {
-      prove early.has((frame, seat))
-      prove early.keys().has((frame, seat))
-    }
-
+    prove every frame in first..=last { frames.has(frame) }
     pigeonhole(range_list(first, last + 1), frame => frame, frames)
   }
 }

@@ -320,6 +320,8 @@ proof fn ordered_reports_can_be_obeyed(earlier: Session, later: Session, events:
   } by {
     spec start = Event { ..event, status: :tentative }
     prove later.is_due(event, earlier)
+
+    // An effect ends at most once, and only its start can come before that.
     prove not events[..at].has(Event { ..event, status: :confirmed })
     prove not events[..at].has(Event { ..event, status: :canceled })
     prove events[..at].has(start) == (event.status is :confirmed and events.has(start))

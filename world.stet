@@ -85,7 +85,6 @@ pub fn World.step(self, row: Row) -> World {
 
   var next = World { ..self, latest: Happenings {} }
   for seat in 0..@player_count { next.players[seat] = @players[seat].run(row[seat]) }
-  prove next.players == @after_runs(row).players
   if @kickoff_in > 0 { next.count_down() } else { next.play_ball(row) }
   next
 }
