@@ -4,6 +4,8 @@
 - **Is a goal that a replay moves to another frame the same goal?** Here it isn't: the old one is canceled, and a new one is tentative. A caller that wants one unbroken cheer can pair them up.
 - **What happens when a player leaves?** The spec says that the world waits, so it waits for ever, and says for whom. Playing on would need the others to agree on that player's last input, which is a job for whoever has the sockets.
 - **When does a match end?** Never, as far as the library knows. The clients agree on a last frame or a confirmed score.
+- **Should running diagonally be slowed a little?** The rule below says that it's no faster, but by rounding it is: 120.2 mm a frame against 120 at full speed, and 31.1 against 30 in the first frame. It's left so, since a change would split old and new builds (rule 8).
+- **Should the dead ball lie where it went in?** It's level with where its last move began, so after a slanting shot it can be drawn up to 600 mm outside the post. That's left for the same reason.
 
 ## Rules that must always hold
 1. We all see the same confirmed frames, whatever order our inputs arrived in.

@@ -57,13 +57,27 @@ A tick's work grows with the number of unconfirmed frames. A session keeps each 
 - **Everyone confirms the same frames.** Two sessions with the same number of players, which were never given different buttons for the same player and frame, have the same world and checksum for each frame that both have confirmed. The order of arrival and the history limits make no difference.
 - **A goal is confirmed once,** in the update that confirms its frame, and only when everyone's inputs for that frame and all earlier ones are known. The same goes for other effects. A frame changes the score only by its goal.
 - **The world waits** exactly when one more frame would outrun its history, and otherwise plays one.
-- **A wrong guess leaves no trace.** Each update's world is what comes of playing from the start with every input that's known, and guessing only the others.
+- **A wrong guess leaves no trace.** Each update's world is what comes of playing from the start with every input that's known, and guessing only the others. `frames_replayed` counts from the first wrong guess.
+- **Your buttons act at once.** A new frame is played with all the buttons that were given for it, whoever else is late.
 - **Events are exactly what changed.** An effect is reported as tentative when it appears, and canceled when it disappears, once each time. A confirmed one is never canceled.
+- **Events come in the order given above.** If you act on them in that order, you're never told to keep or stop an effect that isn't running, or to start one that is. After each update, the effects left running are just those of the unconfirmed frames.
 - **An accepted input is never lost or changed,** and a refused one changes nothing.
+- **`first_missing` is exact.** That player's input is missing for that frame and known for every earlier one, so it never acknowledges a lost input. It fails only for a player who isn't in the match.
+- **A goal goes by where the ball's move ends.** A ball in play scores exactly when its center ends past the end line, and between the posts or level with one. It bounces exactly when it would end anywhere else off the pitch. The move includes the players' pushes, whose strength and direction are only tested.
+- **A kick happens** exactly when a player who has finished their cooldown holds the button, with the ball in play and within reach. A kickoff happens exactly when the countdown runs out.
 - **No index or arithmetic goes out of range,** apart from counts that would take more frames than could ever be played.
+
+The proofs are about one build. They use its own code for running, for pushing the ball and for making a checksum, so they can't tell if those are wrong or have changed.
 
 ## What's only tested
 
-The physics, including when a kick, bounce, goal or kickoff happens, and that they favor neither team. The order of events within an update. `first_missing` and `frames_replayed`. That different games get different checksums, which a 64-bit hash makes only very likely. The Rust caller, and the code that carries values to it.
+- **The rest of the physics:** how players run, how kicks and bumps push the ball, how it slows and where it rebounds to, the lengths of the cooldown and the countdown, where the dead ball lies, the lineup, and that neither team is favored.
+- **That new builds can play against old ones.** [tests/compatibility.tests](tests/compatibility.tests) pins the checksums of five-minute matches of two, three and four players, each with goals at both ends, bounces and kickoffs, and of 50,000 close calls at the posts, the walls and the edge of a player's reach.
+- **That different games get different checksums,** which a 64-bit hash makes only very likely.
+- **The Rust caller,** including its resending, and the code that carries values to it.
 
-The tests compare sessions with a model that replays the whole match on each call, and [test/hosts.sh](test/hosts.sh) has Rust clients play whole matches.
+The tests compare sessions with a model that replays the whole match on each call, and the inputs with a plain list. [test/hosts.sh](test/hosts.sh) has Rust clients play whole matches.
+
+## What's checked at run time
+
+A player count, seat, frame or buttons that's out of range is refused as the call comes in from Rust. The two scores are checked for overflow.
