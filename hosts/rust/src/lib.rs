@@ -45,6 +45,11 @@ impl Match {
         for (to, packet) in self.network.tick() {
             self.clients[to].receive(&packet)?;
         }
+        self.play()
+    }
+
+    /// Does the rest of a tick, once its packets have been delivered.
+    pub fn play(&mut self) -> Result<()> {
         for (seat, client) in self.clients.iter_mut().enumerate() {
             if client.latest.frames_played < self.frames {
                 client.tick(self.bots[seat].buttons(&client.latest.world))?;
