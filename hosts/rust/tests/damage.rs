@@ -1,5 +1,7 @@
 //! Matches in which packets are damaged on their way.
 
+use std::collections::BTreeSet;
+
 use kickabout::{client::Packet, network::Conditions, Match};
 
 const SLOW: Conditions = Conditions {
@@ -45,4 +47,39 @@ fn a_disagreement_in_the_last_frame_is_spotted() {
     assert_ne!(ours.latest.world, theirs.latest.world);
     assert_eq!(ours.disagrees_with, [1].into());
     assert_eq!(theirs.disagrees_with, [0].into());
+}
+
+/// Returns the players whose games ended differently from this player's.
+fn really_differing(game: &Match, seat: usize) -> BTreeSet<usize> {
+    let ending = |seat: usize| game.clients[seat].latest.checksum;
+    (0..game.clients.len())
+        .filter(|&friend| ending(friend) != ending(seat))
+        .collect()
+}
+
+#[test]
+fn everyone_learns_whom_they_disagree_with_wherever_it_began() {
+    const FRAMES: usize = 30;
+    let lineups: [&[usize]; 3] = [&[12; 4], &[0, 1, 100], &[4; 2]];
+    for limits in lineups {
+        for frame in 0..FRAMES {
+            for victim in 0..limits.len() {
+                let mut game = Match::new(limits, FRAMES, SLOW, frame as u64).unwrap();
+                finish(&mut game, |to, packet| {
+                    if to == victim {
+                        change_buttons(packet, frame);
+                    }
+                });
+
+                assert_eq!(really_differing(&game, victim).len(), limits.len() - 1);
+                for (seat, client) in game.clients.iter().enumerate() {
+                    assert_eq!(
+                        client.disagrees_with,
+                        really_differing(&game, seat),
+                        "player {seat} of {limits:?}, with frame {frame} damaged for {victim}"
+                    );
+                }
+            }
+        }
+    }
 }
