@@ -46,7 +46,7 @@ fn main() -> Result<(), Box<dyn std::error::Error>> {
 | `frames_played()` | The frame that your next input is for. After a wait it hasn't moved, so don't add another. |
 | `first_missing(player)` | The frame that a friend should resend from. |
 | `confirmed_world()` | The last world that no input can change. |
-| `checksum(frame)`, `compare(&theirs)` | Spot a disagreement. A checksum covers the whole match up to a confirmed frame, so you needn't send each one. |
+| `checksum(frame)`, `compare(&theirs)` | Spot a disagreement. A checksum covers the whole match up to a confirmed frame, so you needn't send each one. Compare the last frame's with every friend's before you trust the result of a match. |
 
 A missing input is guessed to be the same as in the frame before. Each kick, bounce, goal and kickoff is first `Tentative` (start it), and then `Confirmed` (keep it) or `Canceled` (stop it), perhaps in the same update. Its frame and effect identify it. Act on every event, in order. An update gives its tentative and canceled events first, and then its confirmed ones. Each of those two groups goes by frame, and within a frame the order is kickoff, kicks by seat, bounce, the left team's goal, the right team's goal.
 

@@ -21,6 +21,8 @@ struct Friend {
     acknowledged: usize,
     /// Their checksum of a frame that we may not have confirmed yet.
     unchecked: Option<Checksum>,
+    /// How many frames the checksums that we've compared with theirs cover.
+    frames_compared: usize,
 }
 
 pub struct Client {
@@ -68,11 +70,20 @@ impl Client {
         self.compare_checksums()
     }
 
-    /// Takes the place of `tick` after the last frame, while friends' inputs are still arriving.
+    /// Takes the place of `tick` after the last frame, until `has_finished`.
     pub fn settle(&mut self) -> Result<()> {
         self.latest = self.session.settle()?;
         self.play_effects();
         self.compare_checksums()
+    }
+
+    /// Says whether a match of this length has been compared with every friend's, to its end. Only
+    /// then is `disagrees_with` complete. Keep sending for a while, so that they can finish too.
+    pub fn has_finished(&self, frames: usize) -> bool {
+        self.friends
+            .iter()
+            .enumerate()
+            .all(|(seat, friend)| seat == self.seat || friend.frames_compared >= frames)
     }
 
     pub fn packet_for(&self, friend: usize) -> Result<Packet> {
@@ -131,8 +142,12 @@ impl Client {
             match self.session.compare(&checksum)? {
                 Verdict::Agrees => {}
                 Verdict::Disagrees => _ = self.disagrees_with.insert(seat),
-                Verdict::TooSoon => friend.unchecked = Some(checksum),
+                Verdict::TooSoon => {
+                    friend.unchecked = Some(checksum);
+                    continue;
+                }
             }
+            friend.frames_compared = friend.frames_compared.max(checksum.frame + 1);
         }
         Ok(())
     }

@@ -38,7 +38,7 @@ impl Match {
     pub fn is_over(&self) -> bool {
         self.clients
             .iter()
-            .all(|client| client.latest.frames_confirmed == self.frames)
+            .all(|client| client.has_finished(self.frames))
     }
 
     pub fn tick(&mut self) -> Result<()> {
