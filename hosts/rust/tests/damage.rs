@@ -3,6 +3,7 @@
 use std::collections::BTreeSet;
 
 use kickabout::{client::Packet, network::Conditions, Match};
+use stet_rollback::{Checksum, Input};
 
 const SLOW: Conditions = Conditions {
     delay: 5,
@@ -82,4 +83,66 @@ fn everyone_learns_whom_they_disagree_with_wherever_it_began() {
             }
         }
     }
+}
+
+/// Returns a match of two that has lost every packet of its first ten ticks, and the packet that
+/// player 1 would send next.
+fn after_an_outage() -> (Match, Packet) {
+    let mut game = Match::new(&[12; 2], 300, SLOW, 1).unwrap();
+    game.network.conditions.loss_percent = 100;
+    for _ in 0..10 {
+        game.tick().unwrap();
+    }
+    game.network.conditions = SLOW;
+    let packet = game.clients[1].packet_for(0).unwrap();
+    (game, packet)
+}
+
+#[test]
+fn inputs_that_were_acknowledged_by_mistake_are_sent_again() {
+    let (mut game, mut packet) = after_an_outage();
+    packet.acknowledged = 4;
+    game.clients[0].receive(&packet).unwrap();
+    finish(&mut game, |_, _| {});
+    assert_eq!(really_differing(&game, 0), [].into());
+}
+
+#[test]
+fn a_checksum_of_a_frame_that_cannot_be_confirmed_yet_is_refused() {
+    for frame in [1 << 30, usize::MAX, 10] {
+        let (mut game, mut packet) = after_an_outage();
+        packet.checksum = Some(Checksum { frame, value: 0 });
+        let answer = game.clients[0].receive(&packet);
+        finish(&mut game, |_, _| {});
+        assert!(answer.is_err() && game.clients[0].disagrees_with.is_empty());
+    }
+}
+
+#[test]
+fn a_packet_cannot_press_the_receivers_own_buttons() {
+    let (mut game, mut packet) = after_an_outage();
+    packet.from = 0;
+    packet.inputs = vec![Input {
+        frame: 20,
+        player: 0,
+        buttons: 31,
+    }];
+    let answer = game.clients[0].receive(&packet);
+    finish(&mut game, |_, _| {});
+    assert!(answer.is_err());
+}
+
+#[test]
+fn friends_who_each_took_a_wrong_input_play_on_and_are_told() {
+    let (mut game, to_0) = after_an_outage();
+    let to_1 = game.clients[0].packet_for(1).unwrap();
+    for (to, mut packet) in [(0, to_0), (1, to_1)] {
+        change_buttons(&mut packet, 0);
+        game.clients[to].receive(&packet).unwrap();
+    }
+
+    // Each now resends the real buttons, which conflict, until it sees them acknowledged.
+    finish(&mut game, |_, _| {});
+    assert_eq!(game.clients[0].disagrees_with, [1].into());
+    assert_eq!(game.clients[1].disagrees_with, [0].into());
 }
