@@ -65,10 +65,10 @@ impl Match {
 }
 
 /// A linear congruential generator, which is random enough for bots and lost packets.
-struct Rng(u64);
+pub struct Rng(pub u64);
 
 impl Rng {
-    fn below(&mut self, limit: usize) -> usize {
+    pub fn below(&mut self, limit: usize) -> usize {
         self.0 = self
             .0
             .wrapping_mul(6364136223846793005)

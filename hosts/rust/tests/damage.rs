@@ -2,7 +2,7 @@
 
 use std::collections::BTreeSet;
 
-use kickabout::{client::Packet, network::Conditions, Match};
+use kickabout::{client::Packet, network::Conditions, Match, Rng};
 use stet_rollback::{Checksum, Input};
 
 const SLOW: Conditions = Conditions {
@@ -145,4 +145,69 @@ fn friends_who_each_took_a_wrong_input_play_on_and_are_told() {
     finish(&mut game, |_, _| {});
     assert_eq!(game.clients[0].disagrees_with, [1].into());
     assert_eq!(game.clients[1].disagrees_with, [0].into());
+}
+
+#[derive(Clone, Copy, Debug, PartialEq)]
+enum Field {
+    From,
+    Frame,
+    Player,
+    Buttons,
+    Acknowledged,
+    ChecksumFrame,
+    ChecksumValue,
+}
+
+/// Flips a bit of the field. It's usually a low one, since a value that's nearly right does most harm.
+fn flip_a_bit(packet: &mut Packet, field: Field, rng: &mut Rng) {
+    let width = [2, 6, 6, 64][rng.below(4)];
+    let bit = 1u64 << rng.below(width);
+    let at = rng.below(packet.inputs.len().max(1));
+    match (field, packet.inputs.get_mut(at), &mut packet.checksum) {
+        (Field::From, _, _) => packet.from ^= bit as usize,
+        (Field::Frame, Some(input), _) => input.frame ^= bit as usize,
+        (Field::Player, Some(input), _) => input.player ^= bit as i64,
+        (Field::Buttons, Some(input), _) => input.buttons ^= bit as u8,
+        (Field::Acknowledged, _, _) => packet.acknowledged ^= bit as usize,
+        (Field::ChecksumFrame, _, Some(checksum)) => checksum.frame ^= bit as usize,
+        (Field::ChecksumValue, _, Some(checksum)) => checksum.value ^= bit,
+        _ => {} // This packet has no such field.
+    }
+}
+
+#[test]
+fn no_damage_stops_a_match_or_hides_a_disagreement_once_the_line_clears() {
+    use Field::*;
+    let all = [
+        From,
+        Frame,
+        Player,
+        Buttons,
+        Acknowledged,
+        ChecksumFrame,
+        ChecksumValue,
+    ];
+    let lineups: [&[usize]; 4] = [&[12; 4], &[0, 1, 100], &[4; 2], &[0; 2]];
+    for fields in all.chunks(1).chain([&all[..]]) {
+        for seed in 0..40 {
+            let limits = lineups[seed as usize % lineups.len()];
+            let mut game = Match::new(limits, 40, SLOW, seed).unwrap();
+            let (mut rng, mut flips_left) = (Rng(seed), 100);
+            println!("damaging {fields:?}, with seed {seed}");
+            finish(&mut game, |_, packet| {
+                if flips_left > 0 && rng.below(4) == 0 {
+                    flip_a_bit(packet, fields[rng.below(fields.len())], &mut rng);
+                    flips_left -= 1;
+                }
+            });
+
+            // A checksum that's damaged, or taken for another friend's, can raise a false alarm.
+            let may_mislead = |field| matches!(field, &(From | ChecksumFrame | ChecksumValue));
+            for (seat, client) in game.clients.iter().enumerate() {
+                let differing = really_differing(&game, seat);
+                assert!(client.disagrees_with.is_superset(&differing));
+                assert!(client.disagrees_with == differing || fields.iter().any(may_mislead));
+            }
+        }
+    }
 }
