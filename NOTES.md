@@ -24,3 +24,4 @@
 - A goal is scored when the ball's center ends a move past the end line, and between the posts or level with one. Own goals count.
 - After a goal the ball is dead for 60 frames, while the players can still run. It lies on the end line, level with where its last move began. Then everyone lines up again.
 - The first input to arrive for a player and frame stands. A friend who sends different buttons to different clients is caught by the checksums.
+- The Rust client plays on after a damaged packet. It reports one that it can tell is wrong, and still uses its sound parts, unless it can't tell who sent it. A damaged checksum can be reported as a disagreement.

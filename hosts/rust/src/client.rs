@@ -5,7 +5,7 @@ use stet_rollback::{Checksum, Effect, Input, Session, Status, Update, Verdict};
 
 use crate::Result;
 
-/// What one client sends another on each tick. Any packet may be lost, repeated or overtaken.
+/// What one client sends another on each tick. It may be lost, repeated, overtaken or damaged.
 #[derive(Clone)]
 pub struct Packet {
     pub from: usize,
@@ -95,10 +95,12 @@ impl Client {
         })
     }
 
+    /// An error means that the packet was damaged, or that an earlier one was. The match can go on.
     pub fn receive(&mut self, packet: &Packet) -> Result<()> {
         let friend = self
             .friends
             .get_mut(packet.from)
+            .filter(|_| packet.from != self.seat)
             .ok_or("a packet came from a stranger")?;
         if packet
             .inputs
@@ -107,16 +109,26 @@ impl Client {
         {
             return Err("a packet has someone else's inputs".into());
         }
-        if packet.acknowledged > self.own_inputs.len() {
-            return Err("a packet acknowledges inputs that were never sent".into());
-        }
 
+        // A friend who took a wrong input may repeat a bad part in every packet, until the other
+        // parts get through. So those are used first, and the errors come afterward.
+        let sent = self.own_inputs.len();
+        // This may go back, which costs a resend, and undoes one that was too high.
+        friend.acknowledged = packet.acknowledged.min(sent);
+        // Nobody can have confirmed a frame before we sent our input for it.
+        let checksum = packet.checksum.filter(|checksum| checksum.frame < sent);
+        // The older one is kept, since a friend's newest might always be ahead of us.
+        friend.unchecked = friend.unchecked.or(checksum);
         for input in &packet.inputs {
             self.session.add_input(input)?;
         }
-        friend.acknowledged = friend.acknowledged.max(packet.acknowledged);
-        // The older one is kept, since a friend's newest might always be ahead of us.
-        friend.unchecked = friend.unchecked.or(packet.checksum);
+
+        if packet.acknowledged > sent {
+            return Err("a packet acknowledges inputs that were never sent".into());
+        }
+        if checksum != packet.checksum {
+            return Err("a packet confirms inputs that were never sent".into());
+        }
         Ok(())
     }
 
