@@ -75,6 +75,14 @@ pub fn World.step(self, row: Row) -> World {
 
   claim result.latest.includes(:kickoff) == (@kickoff_in == 1)
 
+  // Only a goal starts the countdown. It runs down a frame at a time while the ball lies still, so
+  // play can't stop for good, or start again without a kickoff.
+  claim result.kickoff_in
+    == if result.latest.goal is none { max(@kickoff_in - 1, 0) } else { celebration_frames }
+  claim if @kickoff_in > 1 { result.ball == @ball }
+  claim if @kickoff_in == 1 { result.ball == Body {} and result.players == lineup }
+  claim result.player_count == @player_count
+
   // Each player moves by their own buttons alone, unless they're lining up.
   claim @kickoff_in == 1
     or every seat: Seat { result.players[seat].body == @runner(seat, row).body }
