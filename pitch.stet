@@ -20,7 +20,7 @@ const run_speed = 120
 const diagonal_run_speed = 85
 const kick_speed = 400
 const top_speed = 600
-const frames_between_kicks = 15
+pub const frames_between_kicks = 15
 
 // The buttons that one player holds during one frame, with a bit for each.
 pub type Buttons = u8 where it < 32
@@ -126,6 +126,7 @@ pub fn roll<n>(ball: Body, pushes: [Push; n]) -> Roll {
   spec end = end_of_move(ball, pushes)
   claim every team: Team { (result == :scored(team)) == end.is_goal_for(team) }
   claim (result is :bounced(_)) == end.is_in_wall()
+  claim if result is :rolled(rolled) { rolled.x == end.x and rolled.y == end.y }
 
   dx = limited(ball.dx + pushes.sum(push => push.dx))
   dy = limited(ball.dy + pushes.sum(push => push.dy))

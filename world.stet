@@ -67,6 +67,9 @@ pub fn World.step(self, row: Row) -> World {
   claim result.latest.includes(:goal(:left)) == (@kickoff_in == 0 and end.is_goal_for(:left))
   claim result.latest.includes(:goal(:right)) == (@kickoff_in == 0 and end.is_goal_for(:right))
   claim result.latest.includes(:bounce) == (@kickoff_in == 0 and end.is_in_wall())
+  claim if @kickoff_in == 0 and result.latest.goal is none and not result.latest.bounce {
+    result.ball.x == end.x and result.ball.y == end.y
+  }
 
   // A kick is reported just when a player makes one, and a kickoff when the countdown runs out.
   claim every seat: Seat {
@@ -74,6 +77,16 @@ pub fn World.step(self, row: Row) -> World {
   }
 
   claim result.latest.includes(:kickoff) == (@kickoff_in == 1)
+
+  // Only a kick starts a player's cooldown, and it runs down a frame at a time.
+  claim @kickoff_in == 1 or every seat in 0..@player_count {
+    result.players[seat].cooldown
+      == if result.latest.includes(:kick(seat)) {
+        pitch.frames_between_kicks
+      } else {
+        max(@players[seat].cooldown - 1, 0)
+      }
+  }
 
   // Only a goal starts the countdown. It runs down a frame at a time while the ball lies still, so
   // play can't stop for good, or start again without a kickoff.
@@ -136,6 +149,7 @@ fn World.play_ball(edit self, row: Row) {
   spec end = (old self).end_of_move(row)
   claim every team: Team { @latest.includes(:goal(team)) == end.is_goal_for(team) }
   claim @latest.includes(:bounce) == end.is_in_wall()
+  claim if @latest.goal is none and not @latest.bounce { @ball.x == end.x and @ball.y == end.y }
 
   var pushes = [Push {}; max_players]
   for seat in 0..@player_count {
