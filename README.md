@@ -61,7 +61,7 @@ A tick's work grows with the number of unconfirmed frames. A session keeps each 
 - **Your buttons act at once.** A new frame is played with all the buttons that were given for it, whoever else is late.
 - **Events are exactly what changed.** An effect is reported as tentative when it appears, and canceled when it disappears, once each time. A confirmed one is never canceled.
 - **Events come in the order given above.** If you act on them in that order, you're never told to keep or stop an effect that isn't running, or to start one that is. After each update, the effects left running are just those of the unconfirmed frames.
-- **An accepted input is never lost or changed,** and a refused one changes nothing.
+- **An accepted input is never lost or changed,** and a refused one changes nothing. No call undoes a confirmed frame, or lowers `frames_played`.
 - **`first_missing` is exact.** That player's input is missing for that frame and known for every earlier one, so it never acknowledges a lost input. It fails only for a player who isn't in the match.
 - **A goal goes by where the ball's move ends.** A ball in play scores exactly when its center ends past the end line, and between the posts or level with one. It bounces exactly when it would end anywhere else off the pitch, and otherwise it ends up just there. The move includes the players' pushes, whose strength and direction are only tested.
 - **A kick happens** exactly when a player who has finished their cooldown holds the button, with the ball in play and within reach. Only a kick starts a cooldown, which falls by one each frame until it's over or there's a kickoff.

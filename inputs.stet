@@ -73,6 +73,15 @@ pub spec fn InputLog.is_with(self, earlier: InputLog, input: Input) -> Bool {
   }
 }
 
+// Says that this log has every input that the earlier one has, unchanged.
+pub spec fn InputLog.keeps_all_of(self, earlier: InputLog) -> Bool {
+  every frame: Size {
+    every seat: Seat {
+      if earlier.accepted(frame, seat) is some(buttons) { @accepted(frame, seat) == buttons }
+    }
+  }
+}
+
 pub fn InputLog.add(edit self, input: Input) fails BadInput {
   claim fails == (old self).must_refuse(input)
   claim if succeeds { @is_with(old self, input) } else { identical(self, old self) }

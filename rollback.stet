@@ -64,6 +64,12 @@ pub type Session {
   claim every at, played in @history {
     played.world == before(@confirmed, @history, at).world.step(played.row)
   }
+  // No call takes back an input or a frame, even one that's added later.
+  claim every pub method {
+    @log.keeps_all_of(old @log)
+      and (old @past).is_prefix_of(@past)
+      and @checksums.size + @history.size >= old (@checksums.size + @history.size)
+  }
 
 const no_buttons: Row = [0; max_players]
 
