@@ -66,6 +66,7 @@ A tick's work grows with the number of unconfirmed frames. A session keeps each 
 - **A goal goes by where the ball's move ends.** A ball in play scores exactly when its center ends past the end line, and between the posts or level with one. It bounces exactly when it would end anywhere else off the pitch, and otherwise it ends up just there. The move includes the players' pushes, whose strength and direction are only tested.
 - **A kick happens** exactly when a player who has finished their cooldown holds the button, with the ball in play and within reach. Only a kick starts a cooldown, which falls by one each frame until it's over or there's a kickoff.
 - **Play stops only for a goal, and always starts again.** The countdown falls by one each frame while the ball lies still. A kickoff happens exactly when it runs out, with the ball on the center spot and everyone back where they began.
+- **`add_input`, `advance`, `settle` and `first_missing` never hang.**
 - **No index or arithmetic goes out of range,** apart from counts that would take more frames than could ever be played.
 
 The proofs are about one build. They use its own code for running, for pushing the ball and for making a checksum, so they can't tell if those are wrong or have changed.

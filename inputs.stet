@@ -96,6 +96,8 @@ pub fn InputLog.add(edit self, input: Input) fails BadInput {
   @early[(input.frame, input.player)] = input.buttons
   spec added = self
   while take_row(edit @early, @complete.size, @player_count) is some(row) {
+    decreases @early.size
+
     // Moving a row from `early` to `complete` changes nobody's buttons.
     invariant every frame: Size {
       every seat: Seat {
@@ -114,6 +116,7 @@ pub fn InputLog.add(edit self, input: Input) fails BadInput {
 fn take_row(edit early: Early, frame: Size, player_count: PlayerCount) -> Row? {
   claim (result is none) == any seat in 0..player_count { not (old early).has((frame, seat)) }
   claim if result is none { identical(early, old early) }
+  claim if result is not none { early.size == old early.size - player_count }
   claim if result is some(row) {
     every seat in 0..max_players {
       if seat < player_count { (old early).get((frame, seat)) == row[seat] } else { row[seat] == 0 }

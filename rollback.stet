@@ -97,6 +97,7 @@ export fn Session.add_input(edit self, input: Input) fails BadInput {
   claim fails == (old @log).must_refuse(input)
   claim if succeeds { @log.is_with(old @log, input) } else { identical(@log, old @log) }
   claim identical(self, Session { ..old self, log: @log })
+  claim terminates
 
   @log.add(input)
 }
@@ -105,6 +106,7 @@ export fn Session.add_input(edit self, input: Input) fails BadInput {
 export fn Session.first_missing(self, player: Seat) -> Size fails BadInput {
   claim fails == (player >= @log.player_count)
   claim if succeeds { @log.is_first_missing(result, player) }
+  claim terminates
 
   // A player whom the world may have to wait for is asked for the very frame that holds it up.
   claim if succeeds and @log.accepted(@log.complete.size, player) is none {
@@ -124,6 +126,7 @@ export fn Session.advance(edit self) -> Update {
   claim identical(@log, old @log) and @history_limit == old @history_limit
   claim (old @past).is_prefix_of(@past)
   claim (old self).must_replay(result.frames_replayed)
+  claim terminates
 
   // It waits exactly when one more frame would be too many to undo.
   spec must_wait = old (@frames_played() + 1 - @log.complete.size > @history_limit)
@@ -157,6 +160,7 @@ export fn Session.settle(edit self) -> Update {
   claim identical(@log, old @log) and @history_limit == old @history_limit
   claim (old @past).is_prefix_of(@past)
   claim (old self).must_replay(result.frames_replayed)
+  claim terminates
   claim result.frames_played == (old self).frames_played() and result.waiting_for.is_empty()
 
   var events = List<Event>()
