@@ -76,10 +76,10 @@ The proofs are about one build. They use its own code for running, for pushing t
 - **The rest of the physics:** how players run, how kicks and bumps push the ball, how it slows and where it rebounds to, the lengths of the cooldown and the countdown, where the dead ball lies, the lineup, and that neither team is favored.
 - **That new builds can play against old ones.** [tests/compatibility.tests](tests/compatibility.tests) pins the checksums of five-minute matches of two, three and four players, each with goals at both ends, bounces and kickoffs, and of 50,000 close calls at the posts, the walls and the edge of a player's reach.
 - **That different games get different checksums,** which a 64-bit hash makes only very likely.
-- **The Rust caller,** including its resending, and the code that carries values to it.
+- **The Rust caller,** including its resending, its recovery from damaged packets and its last comparison of checksums, and the code that carries values to it.
 
-The tests compare sessions with a model that replays the whole match on each call, and the inputs with a plain list. [test/hosts.sh](test/hosts.sh) has Rust clients play whole matches.
+The tests compare sessions with a model that replays the whole match on each call, and the inputs with a plain list. [test/hosts.sh](test/hosts.sh) has Rust clients play whole matches, some with bits flipped in each field of their packets.
 
 ## What's checked at run time
 
-A player count, seat, frame or buttons that's out of range is refused as the call comes in from Rust. The two scores are checked for overflow.
+A player count, history limit, seat, frame or buttons that's out of range is refused as the call comes in from Rust. The two scores are checked for overflow.

@@ -13,7 +13,7 @@ export const goal_half_width: Int = 3_000
 export const player_radius: Int = 500
 export const ball_radius: Int = 300
 
-// A player can kick a ball whose center is at most this far from theirs.
+// A player can kick a ball whose center is at most this far from theirs, rounded down.
 export const kick_reach: Int = 1_100
 
 const run_speed = 120

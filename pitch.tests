@@ -10,7 +10,7 @@ test "a player moves at once, reaches full speed, and stops when let go" {
   expect after_running(running, 0, 20).body.dy == 0
 }
 
-test "running diagonally is no faster" {
+test "running diagonally is as fast as running straight, to the nearest millimeter" {
   body = after_running(Player {}, button_left | button_down, 20).body
   expect (body.dx, body.dy) == (-85, 85)
 }
