@@ -99,6 +99,7 @@ pub fn report_played(edit events: List<Event>, frame: Size, before: Happenings, 
         )
     }
 
+    // The events stay in order, since `all_effects` goes by rank.
     invariant can_add_changes(events, frame + 1)
 
     if before.has(effect) == after.has(effect) { continue }
