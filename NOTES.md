@@ -6,7 +6,7 @@
 - **When does a match end?** Never, as far as the library knows. The clients agree on a last frame or a confirmed score.
 - **Should running diagonally be slowed a little?** By rounding it's faster than running straight: 120.2 mm a frame against 120 at full speed, and 31.1 against 30 in the first frame. It's left so, since a change would split old and new builds (rule 8).
 - **Should the dead ball lie where it went in?** It's level with where its last move began, so after a slanting shot it can be drawn up to 600 mm outside the post. It's outside for about 3% of the bots' goals. That's left for the same reason.
-- **Should a player block even the fastest shot?** A ball at 800 mm a frame, as from two teammates kicking together along a diagonal, goes straight through a standing player about one time in six. At 700 it's always blocked. Testing the ball's whole path and raising the limit on a rebound would stop that, and split builds too.
+- **Should a player block even the fastest shot?** A ball at 800 mm a frame, as from two teammates kicking together along a diagonal, goes through the middle of a standing player about one time in six, and none did at 700. Stopping that means testing the ball's whole path and allowing a harder rebound, which would split builds too.
 - **Should an input be refused if it's far ahead?** Here any is kept, at about 32 bytes each, and the Rust client passes them all on, so a hostile peer can fill memory. The spec's players are friends. A client could drop those more than some seconds ahead, since they'd be sent again.
 
 ## Rules that must always hold
@@ -26,5 +26,5 @@
 - A goal is scored when the ball's center ends a move past the end line, and between the posts or level with one. Own goals count.
 - After a goal the ball is dead for 60 frames, while the players can still run. It lies on the end line, level with where its last move began. Then everyone lines up again.
 - The first input to arrive for a player and frame stands. A friend who sends different buttons to different clients is caught by the checksums.
-- The Rust client has one set of buttons for each frame. While the world waits it keeps those from when the wait began, so a tap that ends during a wait is lost.
+- The Rust client has one set of buttons for each frame. While the world waits it keeps those from when the wait began, so a tap that begins and ends during a wait is lost.
 - The Rust client plays on after a damaged packet. It reports one that it can tell is wrong, and still uses its sound parts, unless it can't tell who sent it. A damaged checksum can be reported as a disagreement.
