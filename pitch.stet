@@ -174,3 +174,11 @@ pub spec fn Spot.is_in_wall(self) -> Bool {
   is_on_pitch = -half_length <= @x <= half_length and -half_width <= @y <= half_width
   not (is_on_pitch or @is_goal_for(:left) or @is_goal_for(:right))
 }
+
+// Says that a ball is still, on the line that a team attacks, and no wider than the posts.
+pub spec fn Body.lies_in_goal_for(self, team: Team) -> Bool {
+  @dx == 0 and @dy == 0 and -goal_half_width <= @y <= goal_half_width and match team {
+    :left => @x == half_length
+    :right => @x == -half_length
+  }
+}

@@ -71,6 +71,8 @@ pub fn World.step(self, row: Row) -> World {
     result.ball.x == end.x and result.ball.y == end.y
   }
 
+  claim if result.latest.goal is not none { result.ball.y == end.y }
+
   // A kick is reported just when a player makes one, and a kickoff when the countdown runs out.
   claim every seat: Seat {
     result.latest.includes(:kick(seat)) == @after_runs(row).is_kicked_by(seat, row)
@@ -103,6 +105,9 @@ pub fn World.step(self, row: Row) -> World {
   // No team concedes unless the ball was within a meter of its own goal's mouth.
   claim if result.score.left != @score.left { @ball.x > 15_000 and -4_000 < @ball.y < 4_000 }
   claim if result.score.right != @score.right { @ball.x < -15_000 and -4_000 < @ball.y < 4_000 }
+
+  // No goal looks like a miss: the ball comes to rest in the mouth of the goal that it went into.
+  claim if result.latest.goal is some(team) { result.ball.lies_in_goal_for(team) }
 
   var next = World { ..self, latest: Happenings {} }
   for seat in 0..@player_count { next.players[seat] = @players[seat].run(row[seat]) }
