@@ -1,7 +1,6 @@
 # Notes
 
 ## Open questions
-- **Should the dead ball lie where it went in?** It's level with where its last move began, so after a slanting shot it can be drawn up to 600 mm outside the post. It's outside for about 3% of the bots' goals. It's left so, since a change would split old and new builds (rule 8).
 - **Should a player block even the fastest shot?** A ball at 800 mm a frame, as from two teammates kicking together along a diagonal, goes through the middle of a standing player about one time in six, and none did at 700. Stopping that means testing the ball's whole path and allowing a harder rebound, which would split builds too.
 
 ## Rules that must always hold
@@ -13,13 +12,14 @@
 6. An input that was accepted is never lost or changed.
 7. If our games agree then so do our checksums, and if they don't, the checksums show it.
 8. A new build gives the same checksums as an old one, so we needn't all update at once.
+9. After a goal, the ball lies in the goal's mouth.
 
 ## Other rules
 - Opposite buttons cancel out. Top speed is 120 mm a frame, or 85 along each axis on a diagonal, though that's 0.2% faster. Walls stop players, and players pass through each other.
 - Holding kick kicks a ball that's within reach, straight away from the player, at most once in 15 frames. A ball that's exactly under a player's center isn't pushed.
 - Kicks and bumps in the same frame add up, to a top speed along each axis, so no seat or team is favored.
 - A goal is scored when the ball's center ends a move past the end line, and between the posts or level with one. Own goals count.
-- After a goal the ball is dead for 60 frames, while the players can still run. It lies on the end line, level with where its last move began. Then everyone lines up again.
+- After a goal the ball is dead for 60 frames, while the players can still run. It lies on the end line, level with where its scoring move ended. Then everyone lines up again.
 - An effect that a replay moves to another frame is a new effect: the old one is canceled, and the new one is tentative.
 - The world waits for a player who leaves, for ever, and says for whom.
 - The clients agree on when a match ends. The library knows no end.

@@ -64,6 +64,7 @@ A tick's work grows with the number of unconfirmed frames. A session keeps each 
 - **An accepted input is never lost or changed,** and a refused one changes nothing. No call undoes a confirmed frame, or lowers `frames_played`.
 - **`first_missing` is exact.** That player's input is missing for that frame and known for every earlier one, so it never acknowledges a lost input. It fails only for a player who isn't in the match.
 - **A goal goes by where the ball's move ends.** A ball in play scores exactly when its center ends past the end line, and between the posts or level with one. It bounces exactly when it would end anywhere else off the pitch, and otherwise it ends up just there. The move includes the players' pushes, whose strength and direction are only tested.
+- **After a goal, the ball lies in that goal's mouth** until the kickoff. It's on the end line, level with where its scoring move ended.
 - **A kick happens** exactly when a player who has finished their cooldown holds the button, with the ball in play and within reach. Only a kick starts a cooldown, which falls by one each frame until it's over or there's a kickoff.
 - **Play stops only for a goal, and always starts again.** The countdown falls by one each frame while the ball lies still. A kickoff happens exactly when it runs out, with the ball on the center spot and everyone back where they began.
 - **`add_input`, `advance`, `settle` and `first_missing` never hang.**
@@ -73,7 +74,7 @@ The proofs are about one build. They use its own code for running, for pushing t
 
 ## What's only tested
 
-- **The rest of the physics:** how players run, how kicks and bumps push the ball, how it slows and where it rebounds to, the lengths of the cooldown and the countdown, where the dead ball lies, the lineup, and that neither team is favored.
+- **The rest of the physics:** how players run, how kicks and bumps push the ball, how it slows and where it rebounds to, the lengths of the cooldown and the countdown, the lineup, and that neither team is favored.
 - **That new builds can play against old ones.** [tests/compatibility.tests](tests/compatibility.tests) pins the checksums of five-minute matches of two, three and four players, each with goals at both ends, bounces and kickoffs, and of 50,000 close calls at the posts, the walls and the edge of a player's reach.
 - **That different games get different checksums,** which a 64-bit hash makes only very likely.
 - **The Rust caller,** including its resending, its recovery from damaged packets and its last comparison of checksums, and the code that carries values to it.

@@ -51,8 +51,8 @@ pub data Player {
 // A change in the ball's velocity.
 pub data Push { dx: Speed = 0, dy: Speed = 0 }
 
-// What came of a frame's movement of the ball.
-pub type Roll = rolled(Body) | bounced(Body) | scored(Team)
+// What came of a frame's movement of the ball. A goal holds the y at which the move ended.
+pub type Roll = rolled(Body) | bounced(Body) | scored(Team, Y)
 
 fn is_held(buttons: Buttons, button: u8) -> Bool { (buttons & button) != 0 }
 
@@ -124,7 +124,11 @@ fn limited(speed: Int) -> Speed { speed.clamp(-top_speed, top_speed) }
 // Moves the ball for a frame. The pushes are added up first, so their order doesn't matter.
 pub fn roll<n>(ball: Body, pushes: [Push; n]) -> Roll {
   spec end = end_of_move(ball, pushes)
-  claim every team: Team { (result == :scored(team)) == end.is_goal_for(team) }
+  claim every team: Team {
+    (result is :scored(scorer, _) and scorer == team) == end.is_goal_for(team)
+  }
+
+  claim if result is :scored(_, level) { level == end.y }
   claim (result is :bounced(_)) == end.is_in_wall()
   claim if result is :rolled(rolled) { rolled.x == end.x and rolled.y == end.y }
 
@@ -133,7 +137,7 @@ pub fn roll<n>(ball: Body, pushes: [Push; n]) -> Roll {
   (x, y) = (ball.x + dx, ball.y + dy)
   (is_past_end, is_past_side) = (x.abs() > half_length, y.abs() > half_width)
   if is_past_end and y.abs() <= goal_half_width {
-    return :scored(if x > 0 { :left } else { :right })
+    return :scored(if x > 0 { :left } else { :right }, y)
   }
 
   moved = Body {

@@ -57,8 +57,8 @@ test "the ball slows, bounces off walls, and scores once it's past the line betw
   expect roll_freely(Body { dx: 64, dy: -1 }) == :rolled(Body { x: 64, y: -1, dx: 63 })
   expect roll_freely(Body { y: 8_990, dy: 64 }) == :bounced(Body { y: 8_946, dy: -63 })
   expect roll_freely(Body { x: 15_999, dx: 1 }) == :rolled(Body { x: 16_000 })
-  expect roll_freely(Body { x: 16_000, y: 3_000, dx: 1 }) == :scored(:left)
-  expect roll_freely(Body { x: -16_000, y: -3_000, dx: -1 }) == :scored(:right)
+  expect roll_freely(Body { x: 16_000, y: 3_000, dx: 1 }) == :scored(:left, 3_000)
+  expect roll_freely(Body { x: -16_000, y: -3_000, dx: -1 }) == :scored(:right, -3_000)
   expect roll_freely(Body { x: 16_000, y: 3_001, dx: 64 })
     == :bounced(Body { x: 15_936, y: 3_001, dx: -63 })
 }
@@ -66,7 +66,7 @@ test "the ball slows, bounces off walls, and scores once it's past the line betw
 test "a slanting shot is judged by where its move ends, at each of the four posts" {
   (end, side) = (each(-1, 1), each(-1, 1))
   inward = Body { x: end * 15_990, y: side * 3_064, dx: end * 64, dy: side * -64 }
-  expect roll_freely(inward) == :scored(if end == 1 { :left } else { :right })
+  expect roll_freely(inward) == :scored(if end == 1 { :left } else { :right }, side * 3_000)
 
   outward = Body { ..inward, y: side * 2_937, dy: side * 64 }
   expect roll_freely(outward)
@@ -74,7 +74,7 @@ test "a slanting shot is judged by where its move ends, at each of the four post
 }
 
 test "a touch in the last frame can turn a shot in, or wide" {
-  expect roll(Body { x: 16_000, y: 3_001, dx: 64 }, [Push { dy: -1 }]) == :scored(:left)
+  expect roll(Body { x: 16_000, y: 3_001, dx: 64 }, [Push { dy: -1 }]) == :scored(:left, 3_000)
   expect roll(Body { x: 16_000, y: 3_000, dx: 64 }, [Push { dy: 1 }])
     == :bounced(Body { x: 15_936, y: 3_001, dx: -63 })
 }

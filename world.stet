@@ -1,7 +1,7 @@
 // The rules of the game. A frame's world depends only on the one before it and on the buttons.
 
 import bytes { Bytes }
-import ./pitch { Body, Buttons, Player, Push, Spot, Team }
+import ./pitch { Body, Buttons, Player, Push, Spot, Team, Y }
 
 export const max_players: Int = 4
 
@@ -155,6 +155,7 @@ fn World.play_ball(edit self, row: Row) {
   claim every team: Team { @latest.includes(:goal(team)) == end.is_goal_for(team) }
   claim @latest.includes(:bounce) == end.is_in_wall()
   claim if @latest.goal is none and not @latest.bounce { @ball.x == end.x and @ball.y == end.y }
+  claim if @latest.goal is not none { @ball.y == end.y }
 
   var pushes = [Push {}; max_players]
   for seat in 0..@player_count {
@@ -166,17 +167,17 @@ fn World.play_ball(edit self, row: Row) {
   match pitch.roll(@ball, pushes) {
     :rolled(ball) => @ball = ball
     :bounced(ball) => (@ball, @latest.bounce) = (ball, true)
-    :scored(team) => @award_goal(team)
+    :scored(team, y) => @award_goal(team, y)
   }
 }
 
-fn World.award_goal(edit self, team: Team) {
+fn World.award_goal(edit self, team: Team, y: Y) {
   match team {
     :left => @score.left += 1
     :right => @score.right += 1
   }
 
-  @ball = Body { x: if team is :left { pitch.half_length } else { -pitch.half_length }, y: @ball.y }
+  @ball = Body { x: if team is :left { pitch.half_length } else { -pitch.half_length }, y }
   @kickoff_in = celebration_frames
   @latest.goal = team
 }

@@ -43,10 +43,10 @@ test "a goal counts once, and a kickoff follows 60 frames later" {
     == World { player_count: 4, score: Score { right: 1 }, latest: Happenings { kickoff: true } }
 }
 
-test "the dead ball lies on the end line, level with where its last move began" {
+test "the dead ball lies on the end line, level with where its scoring move ended" {
   end = each(-1, 1)
   shot = Body { x: end * 15_900, y: 3_100, dx: end * 200, dy: -150 }
-  expect World { player_count: 2, ball: shot }.step(idle).ball == Body { x: end * 16_000, y: 3_100 }
+  expect World { player_count: 2, ball: shot }.step(idle).ball == Body { x: end * 16_000, y: 2_950 }
 }
 
 test "an empty seat doesn't move, kick or block" {

@@ -43,7 +43,7 @@ fn play_match(player_count: PlayerCount) -> (List<World>, u64?) {
 }
 
 test "whole matches have the checksums that they've always had" {
-  recorded: [u64; 3] = [3478935709779326908, 17409856319642193244, 7548848540191278228]
+  recorded: [u64; 3] = [9805850500639608471, 14477076563065903923, 693903472695805367]
   player_count = each(2, 3, 4)
   (worlds, checksum) = play_match(player_count)
 
@@ -104,5 +104,5 @@ test "close calls that a match seldom has come out as they always have" {
     checksum = next_checksum(checksum, row, close_call(edit rng).step(row))
   }
 
-  expect checksum == 14108354793574077964
+  expect checksum == 10204161044796421563
 }
