@@ -1,7 +1,7 @@
 // Shots that players have reported, played from the kickoff with the buttons that they held.
 
 import /inputs { Input }
-import /pitch { Body, Buttons, button_kick, button_right, button_up }
+import /pitch { Body, Buttons, button_down, button_kick, button_left, button_right, button_up }
 import /rollback { Session }
 import /world { PlayerCount, Seat, World }
 
@@ -57,4 +57,50 @@ test "a shot that's drifting toward the post lies level with where it ended" {
 
   expect (worlds[60].ball.x, worlds[60].ball.y) == (390, 86)
   expect worlds[131].latest.goal == :left and worlds[131].ball == Body { x: 16_000, y: 2_910 }
+}
+
+// Players 0 and 2 kick together in frame 120, and player 1 tries to block.
+fn expect_hard_shot_blocked(defense: [Hold]) {
+  attack: List<Hold> = [
+    hold(0, button_up, 0, 5),
+    hold(0, button_right, 6, 32),
+    hold(2, button_up, 0, 5),
+    hold(2, button_right, 6, 90),
+    hold(0, button_kick, 120, 120),
+    hold(2, button_kick, 120, 120),
+  ]
+
+  worlds = play(3, attack + defense)
+  expect (worlds[120].ball.x, worlds[120].ball.y) == (591, 538)
+
+  entered = worlds.find_where(is_in_defender) else panic("the shot missed")
+  out = worlds[entered..].first_where(now => not is_in_defender(now)) else panic("the ball stuck")
+  (ball, defender) = (out.ball, out.players[1].body)
+  toward_center = (defender.x - ball.x) * defender.x + (defender.y - ball.y) * defender.y
+  expect toward_center > 0
+}
+
+fn is_in_defender(now: World) -> Bool {
+  (across, down) = (now.ball.x - now.players[1].body.x, now.ball.y - now.players[1].body.y)
+  across * across + down * down <= 800 * 800
+}
+
+test "a hard shot comes back off a player who runs at it" {
+  expect_hard_shot_blocked([
+    hold(1, button_down, 0, 20),
+    hold(1, button_left, 21, 31),
+    hold(1, button_up | button_left, 110, 129),
+  ])
+}
+
+test "a hard shot comes back off a player who stands still" {
+  expect_hard_shot_blocked([hold(1, button_down, 0, 13), hold(1, button_left, 14, 31)])
+}
+
+test "a hard shot comes back off a player who holds kick" {
+  expect_hard_shot_blocked([
+    hold(1, button_down, 0, 14),
+    hold(1, button_left, 15, 30),
+    hold(1, button_kick, 100, 129),
+  ])
 }
