@@ -1,7 +1,7 @@
 # Notes
 
 ## Open questions
-- **Should a player block even the fastest shot?** A ball at 800 mm a frame, as from two teammates kicking together along a diagonal, goes through the middle of a standing player about one time in six, and none did at 700. Stopping that means testing the ball's whole path and allowing a harder rebound, which would split builds too.
+There are none.
 
 ## Rules that must always hold
 1. We all see the same confirmed frames, whatever order our inputs arrived in.
@@ -13,11 +13,14 @@
 7. If our games agree then so do our checksums, and if they don't, the checksums show it.
 8. A new build gives the same checksums as an old one, so we needn't all update at once.
 9. After a goal, the ball lies in the goal's mouth.
+10. A ball that hits me square, with nothing else touching it, never comes out behind me.
 
 ## Other rules
 - Opposite buttons cancel out. Top speed is 120 mm a frame, or 85 along each axis on a diagonal, though that's 0.2% faster. Walls stop players, and players pass through each other.
 - Holding kick kicks a ball that's within reach, straight away from the player, at most once in 15 frames. A ball that's exactly under a player's center isn't pushed.
-- Kicks and bumps in the same frame add up, to a top speed along each axis, so no seat or team is favored.
+- A ball's move ends where it comes into a player's body. It rebounds at half the speed at which they were closing, but at least 8 mm a frame. A ball that's slower than that stops just short of a player who's standing.
+- A kick adds to the ball's velocity before it moves. So a kick at a shot that's coming can turn it aside, and past the kicker, without its touching their body.
+- Kicks in the same frame add up, and so do the rebounds from players that the ball meets at the same moment, to a top speed along each axis. So no seat or team is favored.
 - A goal is scored when the ball's center ends a move past the end line, and between the posts or level with one. Own goals count.
 - After a goal the ball is dead for 60 frames, while the players can still run. It lies on the end line, level with where its scoring move ended. Then everyone lines up again.
 - An effect that a replay moves to another frame is a new effect: the old one is canceled, and the new one is tentative.

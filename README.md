@@ -52,6 +52,12 @@ A missing input is guessed to be the same as in the frame before. Each kick, bou
 
 A tick's work grows with the number of unconfirmed frames. A session keeps each confirmed frame's buttons and checksum, which is about 3 MB for an hour. It also keeps every input that comes early, however early, so limit what you pass on from a peer that you don't trust. Checksums catch accidents, and not a client that lies.
 
+## Blocking a shot
+
+A ball is in a player's body when their centers are at most 800 mm apart. If it comes in on a line that passes within 200 mm of their center, as they see it, it comes out on the half that it came in by. That holds at any speed, whether they stand or run steadily, and whether or not they hold kick. A ball that clips their edge glances off and goes on.
+
+The limit is a squeeze. If a wall or another player also touches the ball, from the frame in which it comes in until it's out, it may come out anywhere.
+
 ## What's proved
 
 - **Everyone confirms the same frames.** Two sessions with the same number of players, which were never given different buttons for the same player and frame, have the same world and checksum for each frame that both have confirmed. The order of arrival and the history limits make no difference.
@@ -63,17 +69,18 @@ A tick's work grows with the number of unconfirmed frames. A session keeps each 
 - **Events come in the order given above.** If you act on them in that order, you're never told to keep or stop an effect that isn't running, or to start one that is. After each update, the effects left running are just those of the unconfirmed frames.
 - **An accepted input is never lost or changed,** and a refused one changes nothing. No call undoes a confirmed frame, or lowers `frames_played`.
 - **`first_missing` is exact.** That player's input is missing for that frame and known for every earlier one, so it never acknowledges a lost input. It fails only for a player who isn't in the match.
-- **A goal goes by where the ball's move ends.** A ball in play scores exactly when its center ends past the end line, and between the posts or level with one. It bounces exactly when it would end anywhere else off the pitch, and otherwise it ends up just there. The move includes the players' pushes, whose strength and direction are only tested.
+- **A goal goes by where the ball's move ends.** A ball in play scores exactly when its center ends past the end line, and between the posts or level with one. It bounces exactly when it would end anywhere else off the pitch, and otherwise it ends up just there. The move includes the players' pushes, and is cut short if it meets a player's body. Those are only tested.
 - **After a goal, the ball lies in that goal's mouth** until the kickoff. It's on the end line, level with where its scoring move ended.
 - **A kick happens** exactly when a player who has finished their cooldown holds the button, with the ball in play and within reach. Only a kick starts a cooldown, which falls by one each frame until it's over or there's a kickoff.
 - **Play stops only for a goal, and always starts again.** The countdown falls by one each frame while the ball lies still. A kickoff happens exactly when it runs out, with the ball on the center spot and everyone back where they began.
 - **`add_input`, `advance`, `settle` and `first_missing` never hang.**
 - **No index or arithmetic goes out of range,** apart from counts that would take more frames than could ever be played.
 
-The proofs are about one build. They use its own code for running, for pushing the ball and for making a checksum, so they can't tell if those are wrong or have changed.
+The proofs are about one build. They use its own code for running, for pushing and blocking the ball and for making a checksum, so they can't tell if those are wrong or have changed.
 
 ## What's only tested
 
+- **That a square hit comes out in front, and a clip goes on.** [tests/blocks.tests](tests/blocks.tests) draws 120,000 shots, at every speed and angle.
 - **The rest of the physics:** how players run, how kicks and bumps push the ball, how it slows and where it rebounds to, the lengths of the cooldown and the countdown, the lineup, and that neither team is favored.
 - **That new builds can play against old ones.** [tests/compatibility.tests](tests/compatibility.tests) pins the checksums of five-minute matches of two, three and four players, each with goals at both ends, bounces and kickoffs, and of 50,000 close calls at the posts, the walls and the edge of a player's reach.
 - **That different games get different checksums,** which a 64-bit hash makes only very likely.

@@ -16,11 +16,24 @@ export const ball_radius: Int = 300
 // A player can kick a ball whose center is at most this far from theirs, rounded down.
 export const kick_reach: Int = 1_100
 
+// A ball is in a player's body when their centers are at most this far apart.
+const body_radius = player_radius + ball_radius
+
 const run_speed = 120
 const diagonal_run_speed = 85
 const kick_speed = 400
 const top_speed = 600
 pub const frames_between_kicks = 15
+
+// This is enough to turn the fastest ball right around.
+const top_change = 2 * top_speed
+
+// A ball that comes into a body leaves at least this fast. Any slower, and it could stop there, or
+// slide around a player who's running until it came out behind them.
+const least_rebound = 8
+
+// The ball's move is tested against the players at this many points.
+const steps_per_move = 16
 
 // The buttons that one player holds during one frame, with a bit for each.
 pub type Buttons = u8 where it < 32
@@ -34,7 +47,12 @@ export const button_kick: u8 = 16
 pub type X = Int where -half_length <= it <= half_length
 pub type Y = Int where -half_width <= it <= half_width
 pub type Speed = Int where -top_speed <= it <= top_speed
+pub type Change = Int where -top_change <= it <= top_change
 pub type Cooldown = Int where 0 <= it <= frames_between_kicks
+type Step = Int where 1 <= it <= steps_per_move
+
+// How far the ball is from a player along one axis, which is never as much as two pitches.
+type Offset = Int where -4 * half_length <= it <= 4 * half_length
 
 // A team is named for the goal that it defends.
 pub type Team = left | right
@@ -49,7 +67,20 @@ pub data Player {
 }
 
 // A change in the ball's velocity.
-pub data Push { dx: Speed = 0, dy: Speed = 0 }
+pub data Push { dx: Change = 0, dy: Change = 0 }
+
+// The ball's position and velocity, as seen from a player.
+data View { x: Offset, y: Offset, dx: Change, dy: Change }
+
+// A move that's cut short by a player's body.
+data Block {
+  // How far through the move they met.
+  step: Step,
+  // How far the ball gets. Once they've met, it goes along with the player until the frame ends.
+  across: Speed,
+  down: Speed,
+  push: Push,
+}
 
 // What came of a frame's movement of the ball. A goal holds the y at which the move ended.
 pub type Roll = rolled(Body) | bounced(Body) | scored(Team, Y)
@@ -90,13 +121,85 @@ pub fn Player.kick(edit self, ball: Body) -> Push {
   push_away(@body, ball, kick_speed)
 }
 
-// Returns the push that the ball gets from running into the player, or being run into.
+// Returns the push that the ball gets if it's already in the player's body, as in a squeeze.
 pub fn Player.bump(self, ball: Body) -> Push {
-  apart = distance(@body, ball)
-  if apart == 0 or apart > player_radius + ball_radius { return Push {} }
+  seen = @view_of(ball)
+  if not seen.is_in_body() { return Push {} }
 
-  closing = (@body.dx - ball.dx) * (ball.x - @body.x) + (@body.dy - ball.dy) * (ball.y - @body.y)
-  push_away(@body, ball, (closing / apart * 3 / 2).clamp(0, top_speed))
+  push_along(seen.x, seen.y, max(seen.closing_speed() * 3 / 2, 0))
+}
+
+// Follows the ball's move, and stops it where it comes into the player's body, if it does. A fast
+// ball could otherwise reach their middle, or pass it, before they had touched it.
+fn Player.block(self, ball: Body) -> Block? {
+  seen = @view_of(ball)
+  if seen.is_in_body() or seen.is_far_off() { return none }
+
+  for step in 1..=steps_per_move {
+    met = seen.after(step)
+    if not met.is_in_body() { continue }
+
+    // Sending this one back faster than it came would keep it rattling in a narrow gap for ever.
+    if @body.dx == 0 and @body.dy == 0 and length(ball.dx, ball.dy) < least_rebound {
+      return Block { step, across: 0, down: 0, push: Push { dx: -ball.dx, dy: -ball.dy } }
+    }
+
+    closing = met.closing_speed()
+    return Block {
+      step,
+      across: @body.dx + met.x - seen.x,
+      down: @body.dy + met.y - seen.y,
+      push: push_along(met.x, met.y, max(closing + max(closing / 2, least_rebound), 0)),
+    }
+  }
+
+  none
+}
+
+// Returns the block by whoever the ball meets first. If that's several players at once, it stops at
+// the mean of their places for it, and their pushes add up, so that no seat is favored.
+fn first_block(ball: Body, players: [Player]) -> Block? {
+  var blocks = players.filter_map(player => player.block(ball))
+  step = (try blocks.min_by(block => block.step)).step
+  blocks.retain(block => block.step == step)
+  Block {
+    step,
+    across: blocks.sum(block => block.across) / blocks.size,
+    down: blocks.sum(block => block.down) / blocks.size,
+    push: push_of(blocks.sum(block => block.push.dx), blocks.sum(block => block.push.dy)),
+  }
+}
+
+// Returns the ball as the player saw it when the frame began. They've run since, and it hasn't
+// moved.
+fn Player.view_of(self, ball: Body) -> View {
+  View {
+    x: ball.x - (@body.x - @body.dx),
+    y: ball.y - (@body.y - @body.dy),
+    dx: ball.dx - @body.dx,
+    dy: ball.dy - @body.dy,
+  }
+}
+
+fn View.after(self, step: Step) -> View {
+  proved require not @is_far_off()
+
+  View { ..self, x: @x + @dx * step / steps_per_move, y: @y + @dy * step / steps_per_move }
+}
+
+fn View.is_in_body(self) -> Bool { @x * @x + @y * @y <= body_radius * body_radius }
+
+// Says that the ball can't reach the body in one frame, which saves following most moves.
+fn View.is_far_off(self) -> Bool {
+  @x.abs() > body_radius + @dx.abs() or @y.abs() > body_radius + @dy.abs()
+}
+
+// Returns how fast the ball is nearing the player's center.
+fn View.closing_speed(self) -> Int {
+  claim result.abs() <= 8 * half_length * top_change
+
+  apart = length(@x, @y)
+  if apart == 0 { 0 } else { -(@x * @dx + @y * @dy) / apart }
 }
 
 // Returns the push that a player gives the ball. It's made of the code's own parts, so a claim that
@@ -105,25 +208,31 @@ pub spec fn Player.push_on(self, ball: Body, buttons: Buttons) -> Push {
   if @kicks(ball, buttons) { push_away(@body, ball, kick_speed) } else { @bump(ball) }
 }
 
-fn distance(a: Body, b: Body) -> Int {
-  ((a.x - b.x) * (a.x - b.x) + (a.y - b.y) * (a.y - b.y)).isqrt()
-}
+fn length(x: Offset, y: Offset) -> Int { (x * x + y * y).isqrt() }
+
+fn distance(a: Body, b: Body) -> Int { length(a.x - b.x, a.y - b.y) }
 
 fn push_away(from: Body, ball: Body, speed: Speed) -> Push {
-  apart = distance(from, ball)
+  push_along(ball.x - from.x, ball.y - from.y, speed)
+}
+
+inline fn push_along(x: Offset, y: Offset, speed: Int) -> Push {
+  apart = length(x, y)
   if apart == 0 { return Push {} }  // No direction is away.
 
-  Push {
-    dx: limited((ball.x - from.x) * speed / apart),
-    dy: limited((ball.y - from.y) * speed / apart),
-  }
+  push_of(x * speed / apart, y * speed / apart)
+}
+
+fn push_of(dx: Int, dy: Int) -> Push {
+  Push { dx: dx.clamp(-top_change, top_change), dy: dy.clamp(-top_change, top_change) }
 }
 
 fn limited(speed: Int) -> Speed { speed.clamp(-top_speed, top_speed) }
 
-// Moves the ball for a frame. The pushes are added up first, so their order doesn't matter.
-pub fn roll<n>(ball: Body, pushes: [Push; n]) -> Roll {
-  spec end = end_of_move(ball, pushes)
+// Moves the ball for a frame, or until it meets one of the players. The pushes are added up first,
+// so their order doesn't matter.
+pub fn roll<n>(ball: Body, pushes: [Push; n], players: [Player]) -> Roll {
+  spec end = end_of_move(ball, pushes, players)
   claim every team: Team {
     (result is :scored(scorer, _) and scorer == team) == end.is_goal_for(team)
   }
@@ -132,9 +241,14 @@ pub fn roll<n>(ball: Body, pushes: [Push; n]) -> Roll {
   claim (result is :bounced(_)) == end.is_in_wall()
   claim if result is :rolled(rolled) { rolled.x == end.x and rolled.y == end.y }
 
-  dx = limited(ball.dx + pushes.sum(push => push.dx))
-  dy = limited(ball.dy + pushes.sum(push => push.dy))
-  (x, y) = (ball.x + dx, ball.y + dy)
+  var dx = limited(ball.dx + pushes.sum(push => push.dx))
+  var dy = limited(ball.dy + pushes.sum(push => push.dy))
+  var x = ball.x + dx, y = ball.y + dy
+  if first_block(Body { ..ball, dx, dy }, players) is some(block) {
+    (x, y) = (ball.x + block.across, ball.y + block.down)
+    (dx, dy) = (limited(dx + block.push.dx), limited(dy + block.push.dy))
+  }
+
   (is_past_end, is_past_side) = (x.abs() > half_length, y.abs() > half_width)
   if is_past_end and y.abs() <= goal_half_width {
     return :scored(if x > 0 { :left } else { :right }, y)
@@ -157,11 +271,14 @@ fn slowed(speed: Speed) -> Speed { speed * 63 / 64 }
 // A place that may be off the pitch.
 pub spec data Spot { x: Int, y: Int }
 
-// Returns where the ball's center would end its move if there were no walls.
-pub spec fn end_of_move(ball: Body, pushes: [Push]) -> Spot {
-  Spot {
-    x: ball.x + max(-top_speed, min(ball.dx + pushes.sum(push => push.dx), top_speed)),
-    y: ball.y + max(-top_speed, min(ball.dy + pushes.sum(push => push.dy), top_speed)),
+// Returns where the ball's center would end its move if there were no walls. Like `push_on`, it
+// takes the code's word for what the players do.
+pub spec fn end_of_move(ball: Body, pushes: [Push], players: [Player]) -> Spot {
+  dx = max(-top_speed, min(ball.dx + pushes.sum(push => push.dx), top_speed))
+  dy = max(-top_speed, min(ball.dy + pushes.sum(push => push.dy), top_speed))
+  match first_block(Body { ..ball, dx, dy }, players) {
+    some(block) => Spot { x: ball.x + block.across, y: ball.y + block.down }
+    none => Spot { x: ball.x + dx, y: ball.y + dy }
   }
 }
 

@@ -44,14 +44,44 @@ test "a ball that's exactly under a player isn't pushed" {
   expect player.kick(Body {}) == Push {}
 }
 
-test "the ball rebounds from a player only if they touch and are closing" {
+test "a ball that's in a player's body is pushed out only if they're closing" {
   expect Player {}.bump(Body { x: 800, dx: -100 }) == Push { dx: 150 }
-  expect Player { body: Body { dy: 120 } }.bump(Body { y: 700 }) == Push { dy: 180 }
+  expect Player { body: Body { dy: 120 } }.bump(Body { y: 580 }) == Push { dy: 180 }
   expect Player {}.bump(Body { x: 801, dx: -100 }) == Push {}
   expect Player {}.bump(Body { x: 800, dx: 100 }) == Push {}
 }
 
-fn roll_freely(ball: Body) -> Roll { roll(ball, [Push {}]) }
+fn roll_among(ball: Body, players: [Player]) -> Roll { roll(ball, [Push {}], players) }
+
+fn standing_at(x: X, y: Y) -> Player { Player { body: Body { x, y } } }
+
+test "a move ends where it meets a body, and the ball rebounds at half the speed that they met" {
+  expect roll_among(Body { x: 1_120, dx: -512 }, [Player {}]) == :rolled(Body { x: 800, dx: 252 })
+  expect roll_among(Body { x: 1_313, dx: -512 }, [Player {}]) == :rolled(Body { x: 801, dx: -504 })
+
+  runner = Player { body: Body { dy: 120 } }
+  expect roll_among(Body { y: 740 }, [runner]) == :rolled(Body { y: 800, dy: 177 })
+}
+
+test "a ball that only trickles up to a standing player stops short of them" {
+  expect roll_among(Body { x: 804, dx: -7 }, [Player {}]) == :rolled(Body { x: 804 })
+  expect roll_among(Body { x: 804, dx: -8 }, [Player {}]) == :rolled(Body { x: 800, dx: 7 })
+}
+
+test "the ball rebounds from whoever it meets first, or from all that it meets at once" {
+  shot = Body { dx: 512 }
+  (near, far) = (standing_at(900, 0), standing_at(1_000, 300))
+  expect roll_among(shot, each([near, far], [far, near])) == roll_among(shot, [near])
+
+  pair = [standing_at(800, 480), standing_at(800, -480)]
+  expect roll_among(shot, pair) == :rolled(Body { x: 160, dx: -460 })
+}
+
+test "a player on the goal line saves a shot whose move would have ended past it" {
+  expect roll_among(Body { x: 15_450, y: 700, dx: 600 }, [standing_at(16_000, 0)]) is :rolled(_)
+}
+
+fn roll_freely(ball: Body) -> Roll { roll_among(ball, []) }
 
 test "the ball slows, bounces off walls, and scores once it's past the line between the posts" {
   expect roll_freely(Body { dx: 64, dy: -1 }) == :rolled(Body { x: 64, y: -1, dx: 63 })
@@ -74,8 +104,8 @@ test "a slanting shot is judged by where its move ends, at each of the four post
 }
 
 test "a touch in the last frame can turn a shot in, or wide" {
-  expect roll(Body { x: 16_000, y: 3_001, dx: 64 }, [Push { dy: -1 }]) == :scored(:left, 3_000)
-  expect roll(Body { x: 16_000, y: 3_000, dx: 64 }, [Push { dy: 1 }])
+  expect roll(Body { x: 16_000, y: 3_001, dx: 64 }, [Push { dy: -1 }], []) == :scored(:left, 3_000)
+  expect roll(Body { x: 16_000, y: 3_000, dx: 64 }, [Push { dy: 1 }], [])
     == :bounced(Body { x: 15_936, y: 3_001, dx: -63 })
 }
 
@@ -85,6 +115,7 @@ test "a ball that's hit into a corner comes back off both walls" {
 }
 
 test "pushes add up, to the ball's top speed" {
-  expect roll(Body {}, [Push { dx: 400 }, Push { dx: -400 }]) == :rolled(Body {})
-  expect roll(Body {}, [Push { dx: 400 }, Push { dx: 400 }]) == :rolled(Body { x: 600, dx: 590 })
+  expect roll(Body {}, [Push { dx: 400 }, Push { dx: -400 }], []) == :rolled(Body {})
+  expect roll(Body {}, [Push { dx: 400 }, Push { dx: 400 }], [])
+    == :rolled(Body { x: 600, dx: 590 })
 }

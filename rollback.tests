@@ -123,9 +123,9 @@ test "a goal is canceled if it was really blocked, and the kick isn't started ag
 
   // The ball now rebounds from player 1, and player 0 kicks it wide.
   expect update.events == [
-    Event { ..kick, frame: 46 },
-    Event { frame: 74, effect: :bounce, status: :tentative },
+    Event { ..kick, frame: 44 },
     Event { ..goal, status: :canceled },
+    Event { frame: 98, effect: :bounce, status: :tentative },
   ]
 }
 
@@ -152,9 +152,9 @@ test "an update gives a replay's changes by frame, and then its confirmations by
   _ = session.advance_by(100)
   session.hold(1, 0, 1, 100)
 
-  second_kick = Event { ..kick, frame: 46 }
-  bounce = Event { frame: 74, effect: :bounce, status: :tentative }
-  changes: List<Event> = [second_kick, bounce, Event { ..goal, status: :canceled }]
+  second_kick = Event { ..kick, frame: 44 }
+  bounce = Event { frame: 98, effect: :bounce, status: :tentative }
+  changes: List<Event> = [second_kick, Event { ..goal, status: :canceled }, bounce]
   confirmations = [kick, second_kick, bounce].map(event => Event { ..event, status: :confirmed })
   expect session.settle().events == changes + confirmations
 }

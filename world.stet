@@ -129,7 +129,8 @@ spec fn World.is_kicked_by(self, seat: Seat, row: Row) -> Bool {
 }
 
 spec fn World.end_of_move(self, row: Row) -> Spot {
-  pitch.end_of_move(@ball, [@push_by(0, row), @push_by(1, row), @push_by(2, row), @push_by(3, row)])
+  pushes = [@push_by(0, row), @push_by(1, row), @push_by(2, row), @push_by(3, row)]
+  pitch.end_of_move(@ball, pushes, @players[..@player_count])
 }
 
 spec fn World.push_by(self, seat: Seat, row: Row) -> Push {
@@ -157,6 +158,7 @@ fn World.play_ball(edit self, row: Row) {
   claim if @latest.goal is none and not @latest.bounce { @ball.x == end.x and @ball.y == end.y }
   claim if @latest.goal is not none { @ball.y == end.y }
 
+  runners = @players
   var pushes = [Push {}; max_players]
   for seat in 0..@player_count {
     edit player = @players[seat]
@@ -164,7 +166,7 @@ fn World.play_ball(edit self, row: Row) {
     pushes[seat] = if @latest.kicks[seat] { player.kick(@ball) } else { player.bump(@ball) }
   }
 
-  match pitch.roll(@ball, pushes) {
+  match pitch.roll(@ball, pushes, runners[..@player_count]) {
     :rolled(ball) => @ball = ball
     :bounced(ball) => (@ball, @latest.bounce) = (ball, true)
     :scored(team, y) => @award_goal(team, y)

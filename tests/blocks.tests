@@ -2,7 +2,7 @@
 // worlds that a caller sees, with none of the game's own geometry.
 
 import random { Rng }
-import /pitch { Body, Buttons, Player, Speed, button_kick }
+import /pitch { Body, Buttons, Player, Speed, button_right }
 import /world { Row, Seat, World }
 
 // A player at the center spot holds some buttons, and has done for long enough to run steadily.
@@ -93,4 +93,40 @@ test "a ball that hits a player square comes out on the half that it came in by"
   }
 
   expect hits > 40_000
+}
+
+test "a ball that clips a player's edge glances off and goes on" {
+  var rng = random.new(2), clips = 0
+  for _ in 0..20_000 {
+    miss = (680 + rng.below(100)) * (2 * rng.below(2) - 1)
+    var shot = any_shot(edit rng, u8(rng.below(16)), 801 + rng.below(30), miss)
+    if shot.view().dx.abs() + shot.view().dy.abs() < 100 { continue }  // It's a touch, not a shot.
+
+    if shot.pass_through() is some((coming, leaving)) {
+      expect leaving.dx * coming.dx + leaving.dy * coming.dy > 0
+      expect (leaving.dy * coming.dx - leaving.dx * coming.dy) * miss > 0
+      clips += 1
+    }
+  }
+
+  expect clips > 15_000
+}
+
+test "a player can dribble a slow ball ahead of them" {
+  var now = World { player_count: 2, ball: Body { x: -3_000, dx: each(0, 5, 60, 119) } }
+  now.players[1].body.y = 9_000
+  for _ in 0..120 {
+    now = now.step([button_right, 0, 0, 0])
+    expect 700 < now.ball.x - now.players[0].body.x < 2_000 and now.ball.y == 0
+  }
+}
+
+test "a ball comes to rest in any gap between a wall and a standing player" {
+  aside = each(0, 50, 300)
+  for gap in -100..100 {
+    var now = World { player_count: 2, ball: Body { x: aside, y: 9_000, dy: -100 } }
+    now.players[0] = Player { body: Body { y: 9_000 - 800 - gap } }
+    for _ in 0..200 { now = now.step([0; 4]) }
+    expect (now.ball.dx, now.ball.dy) == (0, 0)
+  }
 }
