@@ -2,7 +2,7 @@
 // worlds that a caller sees, with none of the game's own geometry.
 
 import random { Rng }
-import /pitch { Body, Buttons, Player, Speed, button_right }
+import /pitch { Body, Buttons, Player, Speed, button_kick, button_right }
 import /world { Row, Seat, World }
 
 // A player at the center spot holds some buttons, and has done for long enough to run steadily.
@@ -93,6 +93,21 @@ test "a ball that hits a player square comes out on the half that it came in by"
   }
 
   expect hits > 40_000
+}
+
+test "a shot that comes off a wall and into a body in one frame is sent back, kick or no kick" {
+  buttons = each(0, button_kick)
+  for speed in 300..=600 by 20 {
+    // The rest of its move has taken it from the wall into the body.
+    for y in 9_000 - speed..8_790 by 7 {
+      var shot = Shot { seat: 0, buttons, now: World { player_count: 2 } }
+      shot.now.players[0].body = Body { y: 8_000 }
+      shot.now.ball = Body { x: 100, y, dy: -speed }
+      coming = shot.view()
+      while shot.view().is_in_body() { shot.step() }
+      expect shot.view().lead(coming) < 0
+    }
+  }
 }
 
 test "a ball that clips a player's edge glances off and goes on" {
