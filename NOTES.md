@@ -19,7 +19,7 @@ There are none.
 - Opposite buttons cancel out. Top speed is 120 mm a frame, or 85 along each axis on a diagonal, though that's 0.2% faster. Walls stop players, and players pass through each other.
 - Holding kick kicks a ball that's within reach, straight away from the player, at most once in 15 frames. A ball that's exactly under a player's center isn't pushed.
 - A ball's move ends where it comes into a player's body. It rebounds at half the speed at which they were closing, but at least 8 mm a frame. A ball that's slower than that stops just short of a player who's standing.
-- A kick adds to the ball's velocity before it moves. So a kick at a shot that's coming can turn it aside, and past the kicker, without its touching their body.
+- A kick adds to the ball's velocity before it moves, on top of any rebound. So a kick at a shot that's coming can turn it aside, and past the kicker, without its touching their body.
 - Kicks in the same frame add up, and so do the rebounds from players that the ball meets at the same moment, to a top speed along each axis. So no seat or team is favored.
 - A goal is scored when the ball's center ends a move past the end line, and between the posts or level with one. Own goals count.
 - After a goal the ball is dead for 60 frames, while the players can still run. It lies on the end line, level with where its scoring move ended. Then everyone lines up again.

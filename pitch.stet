@@ -115,10 +115,17 @@ pub fn Player.kicks(self, ball: Body, buttons: Buttons) -> Bool {
   is_held(buttons, button_kick) and @cooldown == 0 and distance(@body, ball) <= kick_reach
 }
 
-// Sends the ball straight away from the player.
 pub fn Player.kick(edit self, ball: Body) -> Push {
   @cooldown = frames_between_kicks
-  push_away(@body, ball, kick_speed)
+  @push_of_kick(ball)
+}
+
+// A kick sends the ball straight away from the player. It's on top of any bump, since it couldn't
+// turn a hard shot by itself.
+fn Player.push_of_kick(self, ball: Body) -> Push {
+  kick = push_along(ball.x - @body.x, ball.y - @body.y, kick_speed)
+  bump = @bump(ball)
+  push_of(kick.dx + bump.dx, kick.dy + bump.dy)
 }
 
 // Returns the push that the ball gets if it's already in the player's body, as in a squeeze.
@@ -205,16 +212,12 @@ fn View.closing_speed(self) -> Int {
 // Returns the push that a player gives the ball. It's made of the code's own parts, so a claim that
 // uses it says what follows from the pushes, and not that they're right.
 pub spec fn Player.push_on(self, ball: Body, buttons: Buttons) -> Push {
-  if @kicks(ball, buttons) { push_away(@body, ball, kick_speed) } else { @bump(ball) }
+  if @kicks(ball, buttons) { @push_of_kick(ball) } else { @bump(ball) }
 }
 
 fn length(x: Offset, y: Offset) -> Int { (x * x + y * y).isqrt() }
 
 fn distance(a: Body, b: Body) -> Int { length(a.x - b.x, a.y - b.y) }
-
-fn push_away(from: Body, ball: Body, speed: Speed) -> Push {
-  push_along(ball.x - from.x, ball.y - from.y, speed)
-}
 
 inline fn push_along(x: Offset, y: Offset, speed: Int) -> Push {
   apart = length(x, y)

@@ -43,7 +43,7 @@ fn play_match(player_count: PlayerCount) -> (List<World>, u64?) {
 }
 
 test "whole matches have the checksums that they've always had" {
-  recorded: [u64; 3] = [17811418371665784302, 9346284360219422123, 5784817636182842475]
+  recorded: [u64; 3] = [2908665959058972061, 13032598076666225494, 17147927962739845224]
   player_count = each(2, 3, 4)
   (worlds, checksum) = play_match(player_count)
 
@@ -104,5 +104,5 @@ test "close calls that a match seldom has come out as they always have" {
     checksum = next_checksum(checksum, row, close_call(edit rng).step(row))
   }
 
-  expect checksum == 648501606522302308
+  expect checksum == 14233311210745961419
 }
