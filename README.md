@@ -82,7 +82,7 @@ The proofs are about one build. They use its own code for running, for pushing a
 
 - **That a square hit comes out in front, and a clip goes on.** [tests/blocks.tests](tests/blocks.tests) draws 120,000 shots, at every speed and angle.
 - **The rest of the physics:** how players run, how kicks and bumps push the ball, how it slows and where it rebounds to, the lengths of the cooldown and the countdown, the lineup, and that neither team is favored.
-- **That new builds can play against old ones.** [tests/compatibility.tests](tests/compatibility.tests) pins the checksums of five-minute matches of two, three and four players, each with goals at both ends, bounces and kickoffs, and of 50,000 close calls at the posts, the walls and the edge of a player's reach.
+- **That new builds can play against old ones.** [tests/compatibility.tests](tests/compatibility.tests) pins the checksums of five-minute matches of two, three and four players, each with goals at both ends, bounces, rebounds and kickoffs, of 50,000 close calls at the posts, the walls and the edge of a player's reach, and of 20,000 more at the edge of a body.
 - **That different games get different checksums,** which a 64-bit hash makes only very likely.
 - **The Rust caller,** including its resending, its recovery from damaged packets and its last comparison of checksums, and the code that carries values to it.
 

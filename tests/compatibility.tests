@@ -1,5 +1,5 @@
-// Pins checksums that were recorded from the first version of the library. If one changes, new
-// builds can't play against old ones, so record it again only when that's meant.
+// Pins checksums that were recorded before any build was given out. If one changes, new builds
+// can't play against old ones, so don't record it again.
 //
 // This file makes its own inputs, so that no edit to another test can change them.
 
@@ -15,6 +15,10 @@ fn chase(player: Body, ball: Body, kicks: Bool) -> Buttons {
   across: u8 = if ball.x < player.x { 4 } else { 8 }
   down: u8 = if ball.y < player.y { 1 } else { 2 }
   across | down | if kicks { 16 } else { 0 }
+}
+
+fn is_in_body(ball: Body, player: Body) -> Bool {
+  (ball.x - player.x).pow(2) + (ball.y - player.y).pow(2) <= 800 * 800
 }
 
 // Plays five minutes, and returns each frame's world and the last checksum.
@@ -55,7 +59,10 @@ test "whole matches have the checksums that they've always had" {
   expect worlds.any(now => now.latest.bounce and now.ball.y.abs() < 8_000)
   expect worlds.any(now => now.latest.kicks.count(kicked => kicked) > 1)
   expect worlds.any(now => now.players.any(player => player.body.y.abs() == 9_000))
-  for seat in 0..player_count { expect worlds.any(now => now.latest.kicks[seat]) }
+  for seat in 0..player_count {
+    expect worlds.any(now => now.latest.kicks[seat])
+    expect worlds.any(now => now.kickoff_in == 0 and is_in_body(now.ball, now.players[seat].body))
+  }
 
   expect checksum == recorded[player_count - 2]
 }
@@ -105,4 +112,48 @@ test "close calls that a match seldom has come out as they always have" {
   }
 
   expect checksum == 14233311210745961419
+}
+
+// Returns a world in which players stand or run within about a move of touching the ball. Its speed
+// is anything from a trickle to the most that it can have.
+fn about_to_meet(edit rng: Rng) -> World {
+  fastest = [4, 12, 150, 600][rng.below(4)]
+  ball = Body { dx: rng.below(2 * fastest + 1) - fastest, dy: rng.below(2 * fastest + 1) - fastest }
+  var now = World { player_count: 2 + rng.below(3), ball }
+  for seat in 0..now.player_count {
+    range = 801 + rng.below(fastest)
+    x = rng.below(2 * range + 1) - range
+    y = (range * range - x * x).isqrt() * (2 * rng.below(2) - 1)
+    (dx, dy) = [(0, 0), (0, 0), (120, 0), (0, -120), (-85, 85)][rng.below(5)]
+    now.players[seat] = Player { body: Body { x, y, dx, dy } }
+  }
+
+  now
+}
+
+test "rebounds off players come out as they always have" {
+  var rng = random.new(0), checksum: u64 = 0
+  var hard = 0, carried = 0, shared = 0, kicked = 0, stopped = 0
+  for _ in 0..20_000 {
+    var row: Row = [0; 4]
+    for seat in 0..4 {
+      row[seat] = if rng.below(4) == 0 { u8(rng.below(32)) } else { 0 }
+    }
+
+    before = about_to_meet(edit rng)
+    after = before.step(row)
+    checksum = next_checksum(checksum, row, after)
+
+    met = after.players.filter(player => is_in_body(after.ball, player.body))
+    speed = before.ball.dx.abs() + before.ball.dy.abs()
+    if met.size > 0 and speed > 1_000 { hard += 1 }
+    if met.any(player => player.body.dx != 0) { carried += 1 }
+    if met.size > 1 { shared += 1 }
+    if met.any(player => player.cooldown > 0) { kicked += 1 }
+    if speed > 4 and after.ball == Body {} { stopped += 1 }
+  }
+
+  // A checksum only pins the kinds of rebound that happen.
+  expect [hard, carried, shared, kicked, stopped].all(count => count >= 20)
+  expect checksum == 6731735290919605309
 }

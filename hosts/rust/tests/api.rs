@@ -123,6 +123,6 @@ fn an_hour_can_arrive_backward_after_a_minute_of_guesses() {
     assert_eq!(update.world, expected.world);
     assert_eq!(update.checksum, expected.checksum);
 
-    // This was recorded from the first version, like those in tests/compatibility.tests.
+    // This was recorded along with those in tests/compatibility.tests.
     assert_eq!(update.checksum.unwrap().value, 9304952641989619829);
 }
