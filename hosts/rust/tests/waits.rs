@@ -1,6 +1,7 @@
 //! What becomes of the buttons that are pressed while the world waits.
 
 use kickabout::client::{Client, Packet};
+use kickabout::Rng;
 use stet_rollback::*;
 
 /// Gives client 0 its friend's inputs for every frame before this one, and acknowledges nothing.
@@ -41,4 +42,39 @@ fn a_kick_that_is_tapped_during_a_wait_is_made_after_it() {
         client.tick(0).unwrap();
     }
     assert_eq!(given(&client), [0, 0, 0, BUTTON_KICK, 0]);
+}
+
+#[test]
+fn each_frame_has_the_buttons_of_its_tick_and_any_kick_since_the_frame_before() {
+    let mut carried = 0;
+    for seed in 0..200 {
+        let mut rng = Rng(seed);
+        let mut client = Client::new(0, 2, seed as usize % 4).unwrap();
+        let (mut heard, mut pressed) = (0, Vec::new());
+        // The frames' buttons so far, and the tick on which each was given.
+        let (mut before, mut given_at) = (Vec::new(), Vec::new());
+        for tick in 0..100 {
+            if rng.below(5) == 0 {
+                heard += rng.below(6);
+                hear_until(&mut client, heard);
+            }
+            let kick = [BUTTON_KICK, 0, 0, 0][rng.below(4)];
+            pressed.push(rng.below(16) as u8 | kick);
+            client.tick(pressed[tick]).unwrap();
+
+            let after = given(&client);
+            assert!(after.starts_with(&before), "seed {seed}");
+            given_at.resize(after.len(), tick);
+            before = after;
+        }
+
+        let mut since = 0;
+        for (buttons, tick) in before.into_iter().zip(given_at) {
+            let kick = pressed[since..tick].iter().fold(0, |all, b| all | b) & BUTTON_KICK;
+            assert_eq!(buttons, pressed[tick] | kick, "seed {seed}, tick {tick}");
+            carried += usize::from(buttons != pressed[tick]);
+            since = tick + 1;
+        }
+    }
+    assert!(carried > 100, "too few waits had a tap to test anything");
 }
