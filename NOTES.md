@@ -28,5 +28,5 @@ There are none.
 - The clients agree on when a match ends. The library knows no end.
 - Early inputs have no limit, in the library or in the Rust client, since the players are friends.
 - The first input to arrive for a player and frame stands. A friend who sends different buttons to different clients is caught by the checksums.
-- The Rust client has one set of buttons for each frame. While the world waits it keeps those from when the wait began, so a tap that begins and ends during a wait is lost.
+- The Rust client has one set of buttons for each frame. They never change once they're given. If kick is held on any tick whose buttons go unused because of a wait, the next frame that it gives buttons for includes kick. That's one frame, however many taps there were, and directions aren't carried over.
 - The Rust client plays on after a damaged packet. It reports one that it can tell is wrong, and still uses its sound parts, unless it can't tell who sent it. A damaged checksum can be reported as a disagreement.

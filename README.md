@@ -43,7 +43,7 @@ fn main() -> Result<(), Box<dyn std::error::Error>> {
 | `add_input(&input)` | Records your buttons or a friend's. Any order is fine, and so are repeats. Different buttons for the same player and frame are refused. |
 | `advance()` | Call it once a tick. It mends wrong guesses, and then plays a frame or waits. It returns the present world, the events, the latest checksum, and whom it's waiting for. |
 | `settle()` | The same without a new frame, for a pause or the end of a match. |
-| `frames_played()` | The frame that your next input is for. After a wait it hasn't moved, so don't add another. |
+| `frames_played()` | The frame that your next input is for. After a wait it hasn't moved, so don't add another. Save a kick that's tapped meanwhile for the next frame, as the Rust client does. |
 | `first_missing(player)` | The frame that a friend should resend from. |
 | `confirmed_world()` | The last world that no input can change. |
 | `checksum(frame)`, `compare(&theirs)` | Spot a disagreement. A checksum covers the whole match up to a confirmed frame, so you needn't send each one. Compare the last frame's with every friend's before you trust the result of a match. |
@@ -84,7 +84,7 @@ The proofs are about one build. They use its own code for running, for pushing a
 - **The rest of the physics:** how players run, how kicks and bumps push the ball, how it slows and where it rebounds to, the lengths of the cooldown and the countdown, the lineup, and that neither team is favored.
 - **That new builds can play against old ones.** [tests/compatibility.tests](tests/compatibility.tests) pins the checksums of five-minute matches of two, three and four players, each with goals at both ends, bounces, rebounds and kickoffs, of 50,000 close calls at the posts, the walls and the edge of a player's reach, and of 20,000 more at the edge of a body.
 - **That different games get different checksums,** which a 64-bit hash makes only very likely.
-- **The Rust caller,** including its resending, its recovery from damaged packets and its last comparison of checksums, and the code that carries values to it.
+- **The Rust caller,** including the kicks that it saves during a wait, its resending, its recovery from damaged packets and its last comparison of checksums, and the code that carries values to it.
 
 The tests compare sessions with a model that replays the whole match on each call, and the inputs with a plain list. [test/hosts.sh](test/hosts.sh) has Rust clients play whole matches, some with bits flipped in each field of their packets.
 

@@ -1,7 +1,7 @@
 //! One player's end of a match. This is the part that a real client would copy.
 
 use std::collections::BTreeSet;
-use stet_rollback::{Checksum, Effect, Input, Session, Status, Update, Verdict};
+use stet_rollback::{Checksum, Effect, Input, Session, Status, Update, Verdict, BUTTON_KICK};
 
 use crate::Result;
 
@@ -29,6 +29,8 @@ pub struct Client {
     seat: usize,
     session: Session,
     own_inputs: Vec<Input>,
+    /// `BUTTON_KICK` if it was held during a wait, until the next frame takes it. Otherwise 0.
+    unused_kick: u8,
     friends: Vec<Friend>,
     pub latest: Update,
     /// Stands in for the sounds that have been started, and may have to be stopped.
@@ -45,6 +47,7 @@ impl Client {
             latest: session.settle()?,
             session,
             own_inputs: Vec::new(),
+            unused_kick: 0,
             friends: vec![Friend::default(); players],
             tentative: BTreeSet::new(),
             confirmed: Vec::new(),
@@ -52,7 +55,8 @@ impl Client {
         })
     }
 
-    /// Plays a frame with the buttons that are held now, unless the world has to wait.
+    /// Plays a frame with the buttons that are held now, unless the world has to wait. A kick
+    /// that a wait leaves unused goes into the next frame that we give buttons for.
     pub fn tick(&mut self, buttons: u8) -> Result<()> {
         // After a wait, this frame's input has already been sent, and mustn't change.
         let frame = self.session.frames_played()?;
@@ -60,10 +64,13 @@ impl Client {
             let input = Input {
                 frame,
                 player: self.seat as i64,
-                buttons,
+                buttons: buttons | self.unused_kick,
             };
             self.session.add_input(&input)?;
             self.own_inputs.push(input);
+            self.unused_kick = 0;
+        } else {
+            self.unused_kick |= buttons & BUTTON_KICK;
         }
         self.latest = self.session.advance()?;
         self.play_effects();
