@@ -69,8 +69,9 @@ The limit is a squeeze. If a wall or another player also touches the ball, from 
 - **Events come in the order given above.** If you act on them in that order, you're never told to keep or stop an effect that isn't running, or to start one that is. After each update, the effects left running are just those of the unconfirmed frames.
 - **An accepted input is never lost or changed,** and a refused one changes nothing. No call undoes a confirmed frame, or lowers `frames_played`.
 - **`first_missing` is exact.** That player's input is missing for that frame and known for every earlier one, so it never acknowledges a lost input. It fails only for a player who isn't in the match.
-- **A goal goes by where the ball's move ends.** A ball in play scores exactly when its center ends past the end line, and between the posts or level with one. It bounces exactly when it would end anywhere else off the pitch, and otherwise it ends up just there. The move includes the players' pushes, and is cut short if it meets a player's body. Those are only tested.
+- **A goal goes by where the ball's move ends.** A ball in play scores exactly when its center ends past the end line, and between the posts or level with one. It bounces exactly when it would end anywhere else off the pitch, and otherwise it ends up just there. The move includes the players' pushes, whose strength and direction are only tested, and any block that cuts it short.
 - **After a goal, the ball lies in that goal's mouth** until the kickoff. It's on the end line, level with where its scoring move ended.
+- **A player's block is never late.** At any speed, a ball that would end its move in their body, coming from outside, is stopped less than 150 mm in. They stop no ball without touching it, unless it's slower than 8 mm a frame along each axis. That's proved of each player's block by itself. Applying the first block, and the rebound that follows, are only tested.
 - **A kick happens** exactly when a player who has finished their cooldown holds the button, with the ball in play and within reach. Only a kick starts a cooldown, which falls by one each frame until it's over or there's a kickoff.
 - **Play stops only for a goal, and always starts again.** The countdown falls by one each frame while the ball lies still. A kickoff happens exactly when it runs out, with the ball on the center spot and everyone back where they began.
 - **`add_input`, `advance`, `settle` and `first_missing` never hang.**

@@ -3,6 +3,8 @@
 // Lengths are in millimeters from the center spot, with x to the right and y downward, and speeds
 // are in millimeters a frame. Division rounds toward zero, so neither direction is favored.
 
+part proofs/blocks
+
 // How far the center of a player or of the ball can be from the center spot.
 export const half_length: Int = 16_000
 export const half_width: Int = 9_000
@@ -139,18 +141,37 @@ pub fn Player.bump(self, ball: Body) -> Push {
 // Follows the ball's move, and stops it where it comes into the player's body, if it does. A fast
 // ball could otherwise reach their middle, or pass it, before they had touched it.
 fn Player.block(self, ball: Body) -> Block? {
+  // However fast a ball comes from outside, it ends the frame no more than 150 mm into the body.
+  spec was_outside = is_beyond(800, ball.x - @body.x + @body.dx, ball.y - @body.y + @body.dy)
+  claim if was_outside {
+    match result {
+      some(block) => is_beyond(650, ball.x + block.across - @body.x, ball.y + block.down - @body.y)
+      none => is_beyond(800, ball.x + ball.dx - @body.x, ball.y + ball.dy - @body.y)
+    }
+  }
+
+  // Nobody blocks a ball without touching it, unless it was only trickling.
+  claim if result is some(block) and (ball.dx.abs() >= 8 or ball.dy.abs() >= 8) {
+    not is_beyond(800, ball.x + block.across - @body.x, ball.y + block.down - @body.y)
+  }
+
   seen = @view_of(ball)
+  proof far_off_stays_outside(seen)
   if seen.is_in_body() or seen.is_far_off() { return none }
 
-  for step in 1..=steps_per_move {
+  for step in 1..steps_per_move + 1 {
+    invariant seen.is_outside_after(step - 1)
+
     met = seen.after(step)
     if not met.is_in_body() { continue }
 
     // Sending this one back faster than it came would keep it rattling in a narrow gap for ever.
     if @body.dx == 0 and @body.dy == 0 and length(ball.dx, ball.dy) < least_rebound {
+      proof short_along_each_axis(ball.dx, ball.dy)
       return Block { step, across: 0, down: 0, push: Push { dx: -ball.dx, dy: -ball.dy } }
     }
 
+    proof one_step_is_shallow(seen, step)
     closing = met.closing_speed()
     return Block {
       step,
@@ -270,6 +291,10 @@ pub fn roll<n>(ball: Body, pushes: [Push; n], players: [Player]) -> Roll {
 inline fn reflected(position: Int, wall: Int) -> Int { 2 * position.clamp(-wall, wall) - position }
 
 fn slowed(speed: Speed) -> Speed { speed * 63 / 64 }
+
+// Says that an offset is longer than a radius. Claims use this and the code uses `is_in_body`, so
+// that one slip can't change both.
+spec fn is_beyond(radius: Int, x: Int, y: Int) -> Bool { x * x + y * y > radius * radius }
 
 // A place that may be off the pitch.
 pub spec data Spot { x: Int, y: Int }
