@@ -160,6 +160,7 @@ fn Player.block(self, ball: Body) -> Block? {
   if seen.is_in_body() or seen.is_far_off() { return none }
 
   for step in 1..steps_per_move + 1 {
+    // The ball was still outside a step ago, so it can't be far in now.
     invariant seen.is_outside_after(step - 1)
 
     met = seen.after(step)

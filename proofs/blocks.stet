@@ -11,20 +11,11 @@ spec fn View.is_outside_after(self, steps: Int) -> Bool {
 
 proof fn far_off_stays_outside(seen: View) {
   claim if seen.is_far_off() { is_beyond(800, seen.x + seen.dx, seen.y + seen.dy) }
-
-  long_along_an_axis(seen.x + seen.dx, seen.y + seen.dy)
-}
-
-proof fn long_along_an_axis(x: Int, y: Int) {
-  claim if x.abs() > 800 or y.abs() > 800 { is_beyond(800, x, y) }
 }
 
 proof fn one_step_is_shallow(seen: View, step: Step) {
   require seen.is_outside_after(step - 1)
   claim is_beyond(650, seen.x + gone(seen.dx, step), seen.y + gone(seen.dy, step))
-
-  prove (gone(seen.dx, step) - gone(seen.dx, step - 1)).abs() <= 76 by { cases step }
-  prove (gone(seen.dy, step) - gone(seen.dy, step - 1)).abs() <= 76 by { cases step }
 
   square_shrinks_little(seen.x + gone(seen.dx, step - 1), seen.x + gone(seen.dx, step))
   square_shrinks_little(seen.y + gone(seen.dy, step - 1), seen.y + gone(seen.dy, step))
@@ -34,13 +25,10 @@ proof fn square_shrinks_little(from: Int, to: Int) {
   require (to - from).abs() <= 76
   claim 6 * from * from <= 7 * to * to + 42 * 76 * 76
 
-  prove (to - from) * (to - from) <= 76 * 76
   prove (7 * to - 6 * from) * (7 * to - 6 * from) >= 0
 }
 
 proof fn short_along_each_axis(x: Speed, y: Speed) {
   require length(x, y) < 8
   claim x.abs() < 8 and y.abs() < 8
-
-  prove x * x + y * y < 64
 }
