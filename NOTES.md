@@ -1,7 +1,7 @@
 # Notes
 
 ## Open questions
-There are none.
+- **Should a kick always send a square shot back?** A kick from outside the body only adds its 400 mm a frame, so it can turn a shot aside and on past the kicker, where their body would have returned it. That happened to about 1 in 160 drawn square shots that were kicked. None came out of the body on the far half, so kicks are left as they are. A change would split old and new builds (rule 8).
 
 ## Rules that must always hold
 1. We all see the same confirmed frames, whatever order our inputs arrived in.
@@ -19,7 +19,7 @@ There are none.
 - Opposite buttons cancel out. Top speed is 120 mm a frame, or 85 along each axis on a diagonal, though that's 0.2% faster. Walls stop players, and players pass through each other.
 - Holding kick kicks a ball that's within reach, straight away from the player, at most once in 15 frames. A ball that's exactly under a player's center isn't pushed.
 - A ball's move ends where it comes into a player's body. It rebounds at half the speed at which they were closing, but at least 8 mm a frame. A ball that's slower than that stops just short of a player who's standing.
-- A kick adds to the ball's velocity before it moves, on top of any rebound. So a kick at a shot that's coming can turn it aside, and past the kicker, without its touching their body.
+- A kick adds to the ball's velocity before it moves, on top of any rebound.
 - Kicks in the same frame add up, and so do the rebounds from players that the ball meets at the same moment, to a top speed along each axis. So no seat or team is favored.
 - A goal is scored when the ball's center ends a move past the end line, and between the posts or level with one. Own goals count.
 - After a goal the ball is dead for 60 frames, while the players can still run. It lies on the end line, level with where its scoring move ended. Then everyone lines up again.
