@@ -33,9 +33,7 @@ fn Session.replay(edit self, edit events: List<Event>) -> Size {
     invariant every i in 0..at - count { (old self).is_right_at(i) }
     invariant count == 0 or not (old self).is_right_at(at - count)
     invariant every i in at..@history.size { @history[i] == (old @history)[i] }
-    invariant every i in 0..at {
-      @history[i].world == before(@confirmed, @history, i).world.step(@history[i].row)
-    }
+    invariant every i in 0..at { @history[i].follows(before(@confirmed, @history, i)) }
 
     invariant every i in 0..at {
       @log.is_best_row(@history[i].row, first + i, before(@confirmed, @history, i).row)
@@ -64,7 +62,7 @@ fn Session.replay(edit self, edit events: List<Event>) -> Size {
 }
 
 fn Session.play(edit self, edit events: List<Event>) {
-  proved require @is_up_to_date() and @frames_played() < @log.complete.size + @history_limit
+  proved require @is_up_to_date() and @frames_played() < @log.frames_complete + @history_limit
   proved require can_add_changes(events, @frames_played())
   claim can_add_changes(events, @frames_played())
   claim @is_up_to_date() and @history.size == old @history.size + 1
@@ -86,7 +84,7 @@ fn Session.confirm(edit self, edit events: List<Event>) {
   proved require @is_up_to_date() and can_add_changes(events, @frames_played())
   claim are_in_order(events)
   claim @is_up_to_date() and @frames_played() == (old self).frames_played()
-  claim @checksums.size == min(@frames_played(), @log.complete.size)
+  claim @checksums.size == min(@frames_played(), @log.frames_complete)
   claim (old @past).is_prefix_of(@past)
   claim every event: Event {
     @shows(event.frame, event.effect) == (old self).shows(event.frame, event.effect)
@@ -97,23 +95,22 @@ fn Session.confirm(edit self, edit events: List<Event>) {
   }
 
   first = @frames_confirmed()
-  count = min(@log.complete.size - first, @history.size)
+  count = min(@log.frames_complete - first, @history.size)
   for at in 0..count {
     invariant @checksums.size == first + at and @past.size == first + at + 1
     invariant (old @past).is_prefix_of(@past)
-    invariant @confirmed == before(old @confirmed, @history, at)
-      and @confirmed.world == @past[first + at]
-    invariant at == 0 or @confirmed.row == @log.complete[first + at - 1]
-    invariant every frame in 0..first + at {
-      @past[frame + 1] == @past[frame].step(@log.complete[frame])
-    }
-
+    invariant @confirmed == before(old @confirmed, @history, at) and @confirmed == @past[first + at]
+    invariant every frame in 0..first + at { @log.is_real_row(@past[frame + 1].row, frame) }
+    invariant every frame in 0..first + at { @past[frame + 1].follows(@past[frame]) }
     invariant every frame, value in @checksums {
-      value
-        == next_checksum(@checksums.get(frame - 1) else 0, @log.complete[frame], @past[frame + 1])
+      value == next_checksum(
+        @checksums.get(frame - 1) else 0,
+        @past[frame + 1].row,
+        @past[frame + 1].world,
+      )
     }
 
-    invariant every i in 0..at { @past[first + i + 1] == @history[i].world }
+    invariant every i in 0..at { @past[first + i + 1] == @history[i] }
     invariant every event: Event {
       events.count_of(event)
         == (old events).count_of(event) + once_if(
@@ -126,9 +123,9 @@ fn Session.confirm(edit self, edit events: List<Event>) {
     invariant can_add_confirmations(events, first + at)
 
     prove @log.is_best_row(@history[at].row, first + at, @confirmed.row)
-    prove @history[at].row == @log.complete[first + at]
+    prove @log.is_real_row(@history[at].row, first + at)
     @confirmed = @history[at]
-    @past = proof_only(@past + [@confirmed.world])
+    @past = proof_only(@past + [@confirmed])
     report_confirmed(edit events, first + at, @confirmed.world.latest)
     @checksums.push(next_checksum(@checksums.last() else 0, @confirmed.row, @confirmed.world))
   }

@@ -6,11 +6,11 @@ fn log_of(inputs: [(Size, Seat, Buttons)]) -> InputLog {
 
 test "rows are complete only up to the first gap" {
   var log = log_of([(1, 0, 3), (1, 1, 4), (0, 1, 2), (3, 1, 9)])
-  expect log.complete.is_empty()
+  expect log.frames_complete == 0
   expect log.first_missing(0) == 0 and log.first_missing(1) == 2
 
   log.add(Input { frame: 0, player: 0, buttons: 1 })
-  expect log.complete == [[1, 2, 0, 0], [3, 4, 0, 0]]
+  expect log.frames_complete == 2 and log.runs == [[1, 3], [2, 4], [], []]
   expect log.first_missing(0) == 2 and log.early.size == 1
 }
 
@@ -61,14 +61,18 @@ test "a log agrees with a plain list of the inputs that came first" (
       kept.push_unique(input)
     }
 
-    expect log.complete.size * player_count + log.early.size == kept.size
+    expect log.runs.sum(run => run.size) + log.early.size == kept.size
+    var gaps = List<Size>()
     for seat in 0..player_count {
       for at in 0..=4 { expect log.get(at, seat) == buttons_in(kept, at, seat) }
 
       var gap = 0
       while buttons_in(kept, gap, seat) is not none { gap += 1 }
       expect log.first_missing(seat) == gap
+      gaps.push(gap)
     }
+
+    expect gaps.min() == log.frames_complete
   }
 }
 

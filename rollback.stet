@@ -44,26 +44,25 @@ pub type Session {
   confirmed: Played,
   // The frames that have been played since then.
   history: List<Played> = [],
-  // The world at the start of the match, and after each confirmed frame.
-  past: ProofOnly<List<World>>,
+  // The start of the match, and each confirmed frame.
+  past: ProofOnly<List<Played>>,
 }
-  claim @checksums.size <= @log.complete.size and @past.size == @checksums.size + 1
-  claim @checksums.size + @history.size <= @log.complete.size + @history_limit
+  claim @checksums.size <= @log.frames_complete and @past.size == @checksums.size + 1
+  claim @checksums.size + @history.size <= @log.frames_complete + @history_limit
   // The confirmed frames come from the real inputs alone.
-  claim @past[0] == World { player_count: @log.player_count }
-  claim every frame in 0..@checksums.size {
-    @past[frame + 1] == @past[frame].step(@log.complete[frame])
-  }
-  claim @confirmed.world == @past[@checksums.size]
-  claim @confirmed.row
-    == if @checksums.is_empty() { no_buttons } else { @log.complete[@checksums.size - 1] }
+  claim @past[0] == Played { row: no_buttons, world: World { player_count: @log.player_count } }
+  claim every frame in 0..@checksums.size { @log.is_real_row(@past[frame + 1].row, frame) }
+  claim every frame in 0..@checksums.size { @past[frame + 1].follows(@past[frame]) }
+  claim @confirmed == @past[@checksums.size]
   claim every frame, value in @checksums {
-    value == next_checksum(@checksums.get(frame - 1) else 0, @log.complete[frame], @past[frame + 1])
+    value == next_checksum(
+      @checksums.get(frame - 1) else 0,
+      @past[frame + 1].row,
+      @past[frame + 1].world,
+    )
   }
   // Each later frame follows from the one before.
-  claim every at, played in @history {
-    played.world == before(@confirmed, @history, at).world.step(played.row)
-  }
+  claim every at, played in @history { played.follows(before(@confirmed, @history, at)) }
   // No call takes back an input or a frame, even one that's added later.
   claim every pub method {
     @log.keeps_all_of(old @log)
@@ -87,7 +86,7 @@ export fn Session.new(player_count: PlayerCount, history_limit: Size) -> Session
     log: InputLog(player_count),
     history_limit,
     confirmed: start,
-    past: proof_only([start.world]),
+    past: proof_only([start]),
   }
 }
 
@@ -102,6 +101,14 @@ export fn Session.add_input(edit self, input: Input) fails BadInput {
   @log.add(input)
 }
 
+// Returns an input that was accepted, to pass to a friend who lacks it.
+export fn Session.input(self, frame: Size, player: Seat) -> Input? {
+  claim result?.buttons == @log.accepted(frame, player)
+  claim if result is some(found) { found.frame == frame and found.player == player }
+
+  Input { frame, player, buttons: try @log.get(frame, player) }
+}
+
 // Returns the first frame that lacks this player's input, which is where they should resend from.
 export fn Session.first_missing(self, player: Seat) -> Size fails BadInput {
   claim fails == (player >= @log.player_count)
@@ -109,8 +116,8 @@ export fn Session.first_missing(self, player: Seat) -> Size fails BadInput {
   claim terminates
 
   // A player whom the world may have to wait for is asked for the very frame that holds it up.
-  claim if succeeds and @log.accepted(@log.complete.size, player) is none {
-    result == @log.complete.size
+  claim if succeeds and @log.accepted(@log.frames_complete, player) is none {
+    result == @log.frames_complete
   }
 
   if player >= @log.player_count { fail :no_such_player }
@@ -129,7 +136,7 @@ export fn Session.advance(edit self) -> Update {
   claim terminates
 
   // It waits exactly when one more frame would be too many to undo.
-  spec must_wait = old (@frames_played() + 1 - @log.complete.size > @history_limit)
+  spec must_wait = old (@frames_played() + 1 - @log.frames_complete > @history_limit)
   claim result.frames_played == (old self).frames_played() + if must_wait { 0 } else { 1 }
   claim result.waiting_for.is_empty() == not must_wait
   claim if must_wait { result.waiting_for == @log.late_players() }
@@ -145,7 +152,7 @@ export fn Session.advance(edit self) -> Update {
 
   var events = List<Event>()
   frames_replayed = @replay(edit events)
-  has_room = @frames_played() < @log.complete.size + @history_limit
+  has_room = @frames_played() < @log.frames_complete + @history_limit
   if has_room { @play(edit events) }
   @confirm(edit events)
   proof ordered_reports_can_be_obeyed(old self, self, events)
@@ -179,7 +186,7 @@ export fn Session.frames_played(self) -> Size {
 
 // Returns the world after the last confirmed frame. No later input can change it.
 export fn Session.confirmed_world(self) -> World {
-  claim result == @past[@checksums.size]
+  claim result == @past[@checksums.size].world
 
   @confirmed.world
 }
@@ -222,6 +229,8 @@ fn Session.update(
   }
 }
 
+spec fn Played.follows(self, previous: Played) -> Bool { @world == previous.world.step(@row) }
+
 // Returns what the history's item at this position was played from.
 spec fn before(confirmed: Played, history: [Played], at: Int) -> Played {
   history.get(at - 1) else confirmed
@@ -252,14 +261,14 @@ spec fn Session.is_described_by(self, update: Update) -> Bool {
   update.world == before(@confirmed, @history, @history.size).world
     and update.frames_played == @checksums.size + @history.size
     and update.frames_confirmed == @checksums.size
-    and update.frames_confirmed == min(update.frames_played, @log.complete.size)
+    and update.frames_confirmed == min(update.frames_played, @log.frames_complete)
     and update.checksum == if @checksums.is_empty() { none } else { @checksum(@checksums.size - 1) }
 }
 
 // Says that an effect is part of the match as it now stands, in a confirmed frame or a later one.
 spec fn Session.shows(self, frame: Int, effect: Effect) -> Bool {
   if frame < @checksums.size {
-    @past.get(frame + 1) is some(after) and after.latest.includes(effect)
+    @past.get(frame + 1) is some(after) and after.world.latest.includes(effect)
   } else {
     happens_at(@history, frame - @checksums.size, effect)
   }
@@ -359,6 +368,6 @@ pub proof fn clients_agree(a: Session, b: Session, frames: Size) {
   if frames > 0 {
     clients_agree(a, b, frames - 1)
 
-    prove a.log.complete[frames - 1] == b.log.complete[frames - 1]
+    prove a.past[frames].row == b.past[frames].row
   }
 }

@@ -76,6 +76,18 @@ test "an empty seat has no first missing frame" {
   expect Session(3, 8).first_missing(3) fails :no_such_player
 }
 
+test "any accepted input can be read back, whether it's confirmed or early" {
+  var session = Session(2, 8)
+  for player in 0..2 { session.hold(player, button_up, 0, 3) }
+  session.hold(1, button_left, 50, 51)
+  expect session.advance_by(5).frames_confirmed == 3
+  expect session.input(0, 1) == Input { frame: 0, player: 1, buttons: button_up }
+  expect session.input(50, 1) == Input { frame: 50, player: 1, buttons: button_left }
+
+  // A guess isn't an input.
+  expect session.input(3, 1) is none and session.input(0, 2) is none
+}
+
 const charge: Buttons = button_right | button_kick
 
 // Player 0 runs at the ball and kicks it toward the goal, and player 1 is guessed to be running out
