@@ -15,7 +15,11 @@ pub type Status =
 // News of an effect. An effect happens at most once in a frame, so those two identify it.
 pub data Event { frame: Size, effect: Effect, status: Status }
 
-const all_effects: [Effect; 8] = [
+const all_effects: [Effect; 12] = [
+  :departure(0),
+  :departure(1),
+  :departure(2),
+  :departure(3),
   :kickoff,
   :kick(0),
   :kick(1),
@@ -44,11 +48,12 @@ pub spec fn is_news(status: Status, happened: Bool, happens: Bool) -> Bool {
 // it can judge that list's order.
 spec fn rank(effect: Effect) -> Int {
   match effect {
-    :kickoff => 0
-    :kick(seat) => 1 + seat
-    :bounce => 5
-    :goal(:left) => 6
-    :goal(:right) => 7
+    :departure(seat) => seat
+    :kickoff => 4
+    :kick(seat) => 5 + seat
+    :bounce => 9
+    :goal(:left) => 10
+    :goal(:right) => 11
   }
 }
 

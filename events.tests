@@ -22,3 +22,10 @@ test "a frame's events go by effect, whether they start it or cancel it" {
 
   expect events == expected.map(((effect, status)) => Event { frame: 7, effect, status })
 }
+
+test "departures come first in their frame, by seat" {
+  happened = Happenings { kickoff: true, departures: [false, true, false, true] }
+  var events = List<Event>()
+  report_played(edit events, 7, Happenings {}, happened)
+  expect events.map(event => event.effect) == [:departure(1), :departure(3), :kickoff]
+}

@@ -187,8 +187,8 @@ fn Player.block(self, ball: Body) -> Block? {
 
 // Returns the block by whoever the ball meets first. If that's several players at once, it stops at
 // the mean of their places for it, and their pushes add up, so that no seat is favored.
-fn first_block(ball: Body, players: [Player]) -> Block? {
-  var blocks = players.filter_map(player => player.block(ball))
+fn first_block(ball: Body, players: [Player?]) -> Block? {
+  var blocks = players.filter_map(player => (try player).block(ball))
   step = (try blocks.min_by(block => block.step)).step
   blocks.retain(block => block.step == step)
   Block {
@@ -255,8 +255,8 @@ fn push_of(dx: Int, dy: Int) -> Push {
 fn limited(speed: Int) -> Speed { speed.clamp(-top_speed, top_speed) }
 
 // Moves the ball for a frame, or until it meets one of the players. The pushes are added up first,
-// so their order doesn't matter.
-pub fn roll<n>(ball: Body, pushes: [Push; n], players: [Player]) -> Roll {
+// so their order doesn't matter. A seat with nobody on the pitch is none.
+pub fn roll<n>(ball: Body, pushes: [Push; n], players: [Player?]) -> Roll {
   spec end = end_of_move(ball, pushes, players)
   claim every team: Team {
     (result is :scored(scorer, _) and scorer == team) == end.is_goal_for(team)
@@ -302,7 +302,7 @@ pub spec data Spot { x: Int, y: Int }
 
 // Returns where the ball's center would end its move if there were no walls. Like `push_on`, it
 // takes the code's word for what the players do.
-pub spec fn end_of_move(ball: Body, pushes: [Push], players: [Player]) -> Spot {
+pub spec fn end_of_move(ball: Body, pushes: [Push], players: [Player?]) -> Spot {
   dx = max(-top_speed, min(ball.dx + pushes.sum(push => push.dx), top_speed))
   dy = max(-top_speed, min(ball.dy + pushes.sum(push => push.dy), top_speed))
   match first_block(Body { ..ball, dx, dy }, players) {

@@ -51,7 +51,9 @@ test "a ball that's in a player's body is pushed out only if they're closing" {
   expect Player {}.bump(Body { x: 800, dx: 100 }) == Push {}
 }
 
-fn roll_among(ball: Body, players: [Player]) -> Roll { roll(ball, [Push {}], players) }
+fn roll_among(ball: Body, players: [Player]) -> Roll {
+  roll(ball, [Push {}], players.map(player => some(player)))
+}
 
 fn standing_at(x: X, y: Y) -> Player { Player { body: Body { x, y } } }
 

@@ -56,6 +56,39 @@ test "an empty seat doesn't move, kick or block" {
   expect after(World { ..shot, player_count: 4 }, idle, 30).score == Score {}
 }
 
+fn only(seat: Seat) -> Seats { [seat == 0, seat == 1, seat == 2, seat == 3] }
+
+test "a player who leaves doesn't run or kick, even in that frame" {
+  start = World { player_count: 3, ball: Body { x: 3_000 } }
+  row: Row = [0, button_left | button_kick, 0, 0]
+  left = start.step(row, only(1))
+  expect left == World { ..start, gone: only(1), latest: Happenings { departures: only(1) } }
+  expect after(left, row, 30) == World { ..start, gone: only(1) }
+}
+
+test "a player who has gone doesn't block or bump the ball, and those in later seats still do" {
+  shot = World { player_count: 4, ball: Body { x: each(2_000, 3_500), dx: 600 } }
+  expect after(shot.step(idle, only(1)), idle, 40).ball.x < 11_000
+  expect after(shot.step(idle, only(1)), idle, 10).ball.x > 5_000
+  expect after(shot.step(idle, [false, true, false, true]), idle, 40).score == Score { left: 1 }
+}
+
+test "a player who has gone doesn't line up" {
+  moved = after(World { player_count: 4, kickoff_in: 11 }, [button_down; 4], 10)
+  restarted = moved.step(idle, only(2))
+  expect restarted.latest == Happenings { kickoff: true, departures: only(2) }
+  expect restarted.players == [lineup[0], lineup[1], moved.players[2], lineup[3]]
+}
+
+test "the last player's going leaves the game of one fewer" (ball: Body, rows: List<Row>) {
+  var world = World { player_count: 4, ball }.step(idle, only(3))
+  var smaller = World { player_count: 3, ball }.step(idle)
+  for row in rows {
+    (world, smaller) = (after(world, row, 20), after(smaller, row, 20))
+    expect world == World { ..smaller, player_count: 4, gone: only(3) }
+  }
+}
+
 fn mirrored_body(body: Body) -> Body { Body { ..body, x: -body.x, dx: -body.dx } }
 
 fn mirrored_buttons(buttons: Buttons) -> Buttons {
