@@ -36,7 +36,7 @@ fn Session.replay(edit self, edit events: List<Event>) -> Size {
     invariant every i in 0..at { @history[i].follows(before(@confirmed, @history, i)) }
 
     invariant every i in 0..at {
-      @log.is_best_row(@history[i].row, first + i, before(@confirmed, @history, i).row)
+      @history[i].is_best(@log, first + i, before(@confirmed, @history, i))
     }
 
     invariant every event: Event {
@@ -48,10 +48,11 @@ fn Session.replay(edit self, edit events: List<Event>) -> Size {
 
     frame = first + at
     row = @log.best_row(frame, previous.row)
-    if count > 0 or row != @history[at].row {
-      next = previous.world.step(row)
+    leaving = @log.roster.leaving_in(frame)
+    if count > 0 or row != @history[at].row or leaving != @history[at].leaving {
+      next = previous.world.step(row, leaving)
       report_played(edit events, frame, @history[at].world.latest, next.latest)
-      @history[at] = Played { row, world: next }
+      @history[at] = Played { row, leaving, world: next }
       count += 1
     }
 
@@ -74,12 +75,13 @@ fn Session.play(edit self, edit events: List<Event>) {
 
   previous = @present()
   row = @log.best_row(@frames_played(), previous.row)
-  next = previous.world.step(row)
+  leaving = @log.roster.leaving_in(@frames_played())
+  next = previous.world.step(row, leaving)
   report_played(edit events, @frames_played(), Happenings {}, next.latest)
-  @history.push(Played { row, world: next })
+  @history.push(Played { row, leaving, world: next })
 }
 
-// Confirms the frames whose inputs are all known.
+// Confirms the frames that no player holds up.
 fn Session.confirm(edit self, edit events: List<Event>) {
   proved require @is_up_to_date() and can_add_changes(events, @frames_played())
   claim are_in_order(events)
@@ -100,7 +102,7 @@ fn Session.confirm(edit self, edit events: List<Event>) {
     invariant @checksums.size == first + at and @past.size == first + at + 1
     invariant (old @past).is_prefix_of(@past)
     invariant @confirmed == before(old @confirmed, @history, at) and @confirmed == @past[first + at]
-    invariant every frame in 0..first + at { @log.is_real_row(@past[frame + 1].row, frame) }
+    invariant every frame in 0..first + at { @past[frame + 1].is_real(@log, frame) }
     invariant every frame in 0..first + at { @past[frame + 1].follows(@past[frame]) }
     invariant every frame, value in @checksums {
       value == next_checksum(
@@ -122,8 +124,8 @@ fn Session.confirm(edit self, edit events: List<Event>) {
 
     invariant can_add_confirmations(events, first + at)
 
-    prove @log.is_best_row(@history[at].row, first + at, @confirmed.row)
-    prove @log.is_real_row(@history[at].row, first + at)
+    prove @history[at].is_best(@log, first + at, @confirmed)
+    prove @history[at].is_real(@log, first + at)
     @confirmed = @history[at]
     @past = proof_only(@past + [@confirmed])
     report_confirmed(edit events, first + at, @confirmed.world.latest)

@@ -1,6 +1,7 @@
-// Keeps the inputs that have arrived, and puts them in order.
+// Keeps the inputs and notices that have arrived, and says which frames they settle.
 
 import ./pitch { Buttons }
+import ./roster { BadNotice, Notice, Roster }
 import ./world { PlayerCount, Row, Seat, max_players }
 
 // The buttons that one player held during one frame. Frames are numbered from 0.
@@ -27,7 +28,8 @@ type Early = Map<(Size, Seat), Buttons>
 
 pub type InputLog {
   pub readonly player_count: PlayerCount,
-  // How many frames come before the first one that lacks an input.
+  pub readonly roster: Roster,
+  // How many frames come before the first one that a player holds up.
   pub readonly frames_complete: Size = 0,
   // Each player's buttons, up to the first frame that they're missing for.
   runs: Runs = [[], [], [], []],
@@ -35,10 +37,24 @@ pub type InputLog {
   early: Early = Map(),
 }
   claim every seat in 0..@player_count { not @early.has((@runs[seat].size, seat)) }
-  claim every seat in 0..@player_count { @frames_complete <= @runs[seat].size }
-  claim any seat in 0..@player_count { @frames_complete == @runs[seat].size }
+  claim @roster.player_count == @player_count
+  claim is_first_held_up(@runs, @roster, @frames_complete)
 
-pub fn InputLog.new(player_count: PlayerCount) -> InputLog { InputLog { player_count } }
+// Says that a player keeps a frame from being confirmed, since they're in it and either an input of
+// theirs is missing by then or this client has given up on them.
+spec fn holds_up(runs: Runs, roster: Roster, frame: Int, seat: Seat) -> Bool {
+  roster.needs(frame, seat) and (runs[seat].size <= frame or roster.is_in_doubt(frame, seat))
+}
+
+spec fn is_first_held_up(runs: Runs, roster: Roster, first: Int) -> Bool {
+  (any seat in 0..max_players { holds_up(runs, roster, first, seat) }) and every frame in 0..first {
+    every seat: Seat { not holds_up(runs, roster, frame, seat) }
+  }
+}
+
+pub fn InputLog.new(player_count: PlayerCount) -> InputLog {
+  InputLog { player_count, roster: Roster(player_count) }
+}
 
 pub fn InputLog.get(self, frame: Size, seat: Seat) -> Buttons? {
   claim result == @accepted(frame, seat)
@@ -75,9 +91,13 @@ pub spec fn InputLog.is_with(self, earlier: InputLog, input: Input) -> Bool {
   }
 }
 
-// Says that this log has every input that the earlier one has, unchanged.
+pub spec fn InputLog.has_same_inputs(self, other: InputLog) -> Bool {
+  @player_count == other.player_count and @runs == other.runs and identical(@early, other.early)
+}
+
+// Says that this log has every input, notice and drop that the earlier one has, unchanged.
 pub spec fn InputLog.keeps_all_of(self, earlier: InputLog) -> Bool {
-  every frame: Size {
+  @roster.keeps_all_of(earlier.roster) and every frame: Size {
     every seat: Seat {
       if earlier.accepted(frame, seat) is some(buttons) { @accepted(frame, seat) == buttons }
     }
@@ -87,7 +107,9 @@ pub spec fn InputLog.keeps_all_of(self, earlier: InputLog) -> Bool {
 pub fn InputLog.add(edit self, input: Input) fails BadInput {
   claim fails == (old self).must_refuse(input)
   claim if succeeds { @is_with(old self, input) } else { identical(self, old self) }
-  claim @player_count == old @player_count and @frames_complete >= old @frames_complete
+  claim @roster == old @roster
+    and @player_count == old @player_count
+    and @frames_complete >= old @frames_complete
 
   if input.player >= @player_count { fail :no_such_player }
   if @get(input.frame, input.player) is some(known) {
@@ -111,23 +133,71 @@ pub fn InputLog.add(edit self, input: Input) fails BadInput {
     @runs[player].push(buttons)
   }
 
-  @frames_complete = count_complete(@runs, @player_count)
+  @frames_complete = count_complete(@runs, @roster)
 }
 
-fn count_complete(runs: Runs, player_count: PlayerCount) -> Size {
-  var count = runs[0].size
-  for seat in 1..player_count { count = min(count, runs[seat].size) }
+pub fn InputLog.add_notice(edit self, notice: Notice, frames_confirmed: Size) fails BadNotice {
+  claim fails == (old @roster).must_refuse(notice, frames_confirmed)
+  claim if succeeds { @roster == (old @roster).after(notice) } else { identical(self, old self) }
+  claim @has_same_inputs(old self) and @frames_complete >= old @frames_complete
+
+  @roster.add(notice, frames_confirmed)
+  @frames_complete = count_complete(@runs, @roster)
+}
+
+pub fn InputLog.give_notice(edit self, giver: Seat, leaver: Seat, frames_confirmed: Size) -> Notice
+    fails BadNotice {
+  spec wanted = (old self).fresh_notice(giver, leaver)
+  claim fails == (old @roster).must_not_give(wanted, frames_confirmed)
+  claim if succeeds {
+    result == (old @roster).own_notice(wanted) and @roster.is_with_own(old @roster, result)
+  } else {
+    identical(self, old self)
+  }
+
+  claim @has_same_inputs(old self) and @frames_complete >= old @frames_complete
+
+  notice = @roster.give(Notice { giver, leaver, frame: @runs[leaver].size }, frames_confirmed)
+  @frames_complete = count_complete(@runs, @roster)
+  notice
+}
+
+// Returns the notice that this client would give now, if it had given none.
+pub spec fn InputLog.fresh_notice(self, giver: Seat, leaver: Seat) -> Notice {
+  Notice { giver, leaver, frame: @runs[leaver].size }
+}
+
+fn count_complete(runs: Runs, roster: Roster) -> Size {
+  claim is_first_held_up(runs, roster, result)
+
+  var count: Size = 1 << 56
+  for seat in 0..max_players {
+    if first_held_up_by(runs, roster, seat) is some(frame) { count = min(count, frame) }
+  }
+
   count
 }
 
+// This is none for an empty seat, and for a leaver whose inputs are all in.
+fn first_held_up_by(runs: Runs, roster: Roster, seat: Seat) -> Size? {
+  known = runs[seat].size
+  if roster.is_pending(seat) and roster.given[seat] is some(named) { return min(known, named) }
+  if roster.plays_in(known, seat) { known } else { none }
+}
+
 // Returns the row to play a frame with. A player whose input is missing is guessed to be holding
-// what they held in `previous`, the row that the frame before was played with.
+// what they held in `previous`, the row that the frame before was played with. One who has been
+// dropped holds nothing, whatever they sent.
 pub fn InputLog.best_row(self, frame: Size, previous: Row) -> Row {
   claim @is_best_row(result, frame, previous)
 
   var row = previous
   for seat in 0..max_players {
-    row[seat] = if seat < @player_count { @get(frame, seat) else previous[seat] } else { 0 }
+    row[seat] = if @roster.plays_in(frame, seat) {
+      @get(frame, seat) else previous[seat]
+    } else {
+      0
+    }
   }
 
   row
@@ -135,14 +205,15 @@ pub fn InputLog.best_row(self, frame: Size, previous: Row) -> Row {
 
 pub spec fn InputLog.is_best_row(self, row: Row, frame: Size, previous: Row) -> Bool {
   every seat in 0..max_players {
-    row[seat] == if seat < @player_count { @accepted(frame, seat) else previous[seat] } else { 0 }
+    row[seat]
+      == if @roster.needs(frame, seat) { @accepted(frame, seat) else previous[seat] } else { 0 }
   }
 }
 
 // Says that a row has a frame's real inputs, and no guess.
 pub spec fn InputLog.is_real_row(self, row: Row, frame: Size) -> Bool {
   every seat in 0..max_players {
-    if seat < @player_count { @accepted(frame, seat) == row[seat] } else { row[seat] == 0 }
+    if @roster.needs(frame, seat) { @accepted(frame, seat) == row[seat] } else { row[seat] == 0 }
   }
 }
 
@@ -160,16 +231,20 @@ pub spec fn InputLog.is_first_missing(self, frame: Size, seat: Seat) -> Bool {
     and every earlier in 0..frame { @accepted(earlier, seat) is not none }
 }
 
-// Returns the players that the first incomplete frame has no input from.
+// Returns the players that the first incomplete frame needs an input from, and anyone whose drop
+// this client has asked for and is still waiting for.
 pub fn InputLog.late_players(self) -> List<Seat> {
   claim not result.is_empty()
   claim every seat: Seat {
-    result.has(seat) == (seat < @player_count and @accepted(@frames_complete, seat) is none)
+    result.has(seat)
+      == ((@roster.needs(@frames_complete, seat) and @accepted(@frames_complete, seat) is none)
+        or (@roster.given[seat] is not none and @roster.drops[seat] is none))
   }
 
   var late = List<Seat>()
-  for seat in 0..@player_count {
-    if @get(@frames_complete, seat) is none { late.push(seat) }
+  for seat in 0..max_players {
+    is_missing = @roster.plays_in(@frames_complete, seat) and @get(@frames_complete, seat) is none
+    if is_missing or @roster.is_pending(seat) { late.push(seat) }
   }
 
   late

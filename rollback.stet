@@ -9,7 +9,8 @@ import ./events {
   report_played,
 }
 import ./inputs { BadInput, Input, InputLog }
-import ./world { Effect, Happenings, PlayerCount, Row, Seat, World, max_players }
+import ./roster { BadNotice, Notice, Roster }
+import ./world { Effect, Happenings, PlayerCount, Row, Seat, Seats, World, max_players, nobody }
 
 part history
 
@@ -27,12 +28,12 @@ pub data Update {
   checksum: Checksum?,
   // How many frames this call played again, to mend a wrong guess.
   frames_replayed: Size,
-  // If `advance` had to wait, the players whose inputs it's waiting for. Otherwise it's empty.
+  // If `advance` had to wait, the players that it's waiting for. Otherwise it's empty.
   waiting_for: List<Seat>,
 }
 
-// The buttons that a frame was played with, and the world that came of them.
-data Played { row: Row, world: World }
+// The buttons that a frame was played with, who left in it, and the world that came of that.
+data Played { row: Row, leaving: Seats = nobody, world: World }
 
 // One client's view of a match.
 pub type Session {
@@ -49,9 +50,9 @@ pub type Session {
 }
   claim @checksums.size <= @log.frames_complete and @past.size == @checksums.size + 1
   claim @checksums.size + @history.size <= @log.frames_complete + @history_limit
-  // The confirmed frames come from the real inputs alone.
+  // The confirmed frames come from the real inputs and the agreed drops alone.
   claim @past[0] == Played { row: no_buttons, world: World { player_count: @log.player_count } }
-  claim every frame in 0..@checksums.size { @log.is_real_row(@past[frame + 1].row, frame) }
+  claim every frame in 0..@checksums.size { @past[frame + 1].is_real(@log, frame) }
   claim every frame in 0..@checksums.size { @past[frame + 1].follows(@past[frame]) }
   claim @confirmed == @past[@checksums.size]
   claim every frame, value in @checksums {
@@ -63,7 +64,7 @@ pub type Session {
   }
   // Each later frame follows from the one before.
   claim every at, played in @history { played.follows(before(@confirmed, @history, at)) }
-  // No call takes back an input or a frame, even one that's added later.
+  // No call takes back an input, a notice, a drop or a frame, even one that's added later.
   claim every pub method {
     @log.keeps_all_of(old @log)
       and (old @past).is_prefix_of(@past)
@@ -76,7 +77,7 @@ const no_buttons: Row = [0; max_players]
 // with 0 nothing is ever guessed. Clients have to agree on `player_count`, but not on the limit.
 export fn Session.new(player_count: PlayerCount, history_limit: Size) -> Session {
   claim result.log.player_count == player_count and result.history_limit == history_limit
-  claim result.frames_played() == 0
+  claim result.frames_played() == 0 and result.log.roster == Roster(player_count)
   claim every frame: Size {
     every seat: Seat { result.log.accepted(frame, seat) is none }
   }
@@ -95,7 +96,7 @@ export fn Session.new(player_count: PlayerCount, history_limit: Size) -> Session
 export fn Session.add_input(edit self, input: Input) fails BadInput {
   claim fails == (old @log).must_refuse(input)
   claim if succeeds { @log.is_with(old @log, input) } else { identical(@log, old @log) }
-  claim identical(self, Session { ..old self, log: @log })
+  claim identical(self, Session { ..old self, log: @log }) and @log.roster == old @log.roster
   claim terminates
 
   @log.add(input)
@@ -116,12 +117,57 @@ export fn Session.first_missing(self, player: Seat) -> Size fails BadInput {
   claim terminates
 
   // A player whom the world may have to wait for is asked for the very frame that holds it up.
-  claim if succeeds and @log.accepted(@log.frames_complete, player) is none {
+  claim if succeeds
+      and @log.roster.needs(@log.frames_complete, player)
+      and @log.accepted(@log.frames_complete, player) is none {
     result == @log.frames_complete
   }
 
   if player >= @log.player_count { fail :no_such_player }
   @log.first_missing(player)
+}
+
+// Gives notice that this client's player, the giver, gives up on the leaver. Send it to everyone.
+// It can't be taken back, and asking again returns the same one. Until the drop is agreed, nothing
+// is confirmed from the notice's frame on.
+export fn Session.give_notice(edit self, giver: Seat, leaver: Seat) -> Notice fails BadNotice {
+  spec earlier = old @log.roster
+  claim fails == earlier.must_not_give((old @log).fresh_notice(giver, leaver), @checksums.size)
+  claim if succeeds { @log.roster.is_with_own(earlier, result) } else { identical(@log, old @log) }
+  claim if succeeds {
+    result.giver == giver and result.leaver == leaver and match earlier.given[leaver] {
+      some(frame) => result.frame == frame
+      none => @log.is_first_missing(result.frame, leaver)
+    }
+  }
+
+  claim identical(self, Session { ..old self, log: @log }) and @log.has_same_inputs(old @log)
+  claim terminates
+
+  @log.give_notice(giver, leaver, @frames_confirmed())
+}
+
+// Records a friend's notice. Notices may come in any order, and more than once. The next `advance`
+// or `settle` acts on any drop that this completes.
+export fn Session.add_notice(edit self, notice: Notice) fails BadNotice {
+  claim fails == (old @log.roster).must_refuse(notice, @checksums.size)
+  claim if succeeds {
+    @log.roster == (old @log.roster).after(notice)
+  } else {
+    identical(@log, old @log)
+  }
+
+  claim identical(self, Session { ..old self, log: @log }) and @log.has_same_inputs(old @log)
+  claim terminates
+
+  @log.add_notice(notice, @frames_confirmed())
+}
+
+// Returns the first frame that's played without this player, if they've been dropped.
+export fn Session.drop_frame(self, player: Seat) -> Size? {
+  claim result == @log.roster.drops[player]
+
+  @log.roster.drops[player]
 }
 
 // Call this once a tick. It mends wrong guesses, plays one more frame unless that would outrun the
@@ -145,6 +191,7 @@ export fn Session.advance(edit self) -> Update {
   // The new frame is played with the buttons that were given for it, whoever else is late.
   claim must_wait or every seat: Seat {
     if Size.of(result.frames_played - 1) is some(frame)
+        and @log.roster.needs(frame, seat)
         and @log.accepted(frame, seat) is some(buttons) {
       before(@confirmed, @history, @history.size).row[seat] == buttons
     }
@@ -229,17 +276,29 @@ fn Session.update(
   }
 }
 
-spec fn Played.follows(self, previous: Played) -> Bool { @world == previous.world.step(@row) }
+spec fn Played.follows(self, previous: Played) -> Bool {
+  @world == previous.world.step(@row, @leaving)
+}
+
+// Says that a frame was played with its real inputs and its agreed drops.
+spec fn Played.is_real(self, log: InputLog, frame: Size) -> Bool {
+  log.is_real_row(@row, frame) and log.roster.are_leaving(@leaving, frame)
+}
+
+// Says that a frame was played with all that's known of it, and guesses only the rest.
+spec fn Played.is_best(self, log: InputLog, frame: Size, previous: Played) -> Bool {
+  log.is_best_row(@row, frame, previous.row) and log.roster.are_leaving(@leaving, frame)
+}
 
 // Returns what the history's item at this position was played from.
 spec fn before(confirmed: Played, history: [Played], at: Int) -> Played {
   history.get(at - 1) else confirmed
 }
 
-// Says that the history was played with every input that's known, and guesses only the others.
+// Says that the history was played with every input and drop that's known.
 spec fn Session.is_up_to_date(self) -> Bool {
   every at, played in @history {
-    @log.is_best_row(played.row, @checksums.size + at, before(@confirmed, @history, at).row)
+    played.is_best(@log, @checksums.size + at, before(@confirmed, @history, at))
   }
 }
 
@@ -253,7 +312,7 @@ spec fn Session.must_replay(self, count: Int) -> Bool {
 
 spec fn Session.is_right_at(self, at: Int) -> Bool {
   @history.get(at) is some(played)
-    and @log.is_best_row(played.row, @checksums.size + at, before(@confirmed, @history, at).row)
+    and played.is_best(@log, @checksums.size + at, before(@confirmed, @history, at))
 }
 
 // Says that an update gives the present state, and has confirmed all that it can.
@@ -317,12 +376,17 @@ spec fn Session.is_running(self, frame: Size, effect: Effect, done: [Event]) -> 
     and not done.has(Event { frame, effect, status: :canceled })
 }
 
-// Says that nothing is confirmed while an input is missing for its frame, or for an earlier one.
+// Says that nothing is confirmed while its frame or an earlier one lacks an input that it needs, or
+// has a player whom this client has given up on.
 spec fn Session.justifies(self, events: [Event]) -> Bool {
   every event in events {
     if event.status is :confirmed {
       every frame in 0..=event.frame {
-        every seat in 0..@log.player_count { @log.accepted(frame, seat) is not none }
+        every seat: Seat {
+          if @log.roster.needs(frame, seat) {
+            @log.accepted(frame, seat) is not none and not @log.roster.is_in_doubt(frame, seat)
+          }
+        }
       }
     }
   }
@@ -347,8 +411,9 @@ proof fn ordered_reports_can_be_obeyed(earlier: Session, later: Session, events:
   }
 }
 
-// Two clients that were never given different buttons for the same player and frame have the same
-// confirmed worlds and checksums. Nothing is asked of when the inputs came, or of history limits.
+// Two clients that were never given different buttons for the same player and frame, and have the
+// same drops in the frames that they've confirmed, have the same worlds and checksums for those.
+// Nothing is asked of when the inputs came, or of history limits.
 pub proof fn clients_agree(a: Session, b: Session, frames: Size) {
   require a.log.player_count == b.log.player_count
   require every frame: Size {
@@ -360,6 +425,11 @@ pub proof fn clients_agree(a: Session, b: Session, frames: Size) {
   }
 
   require frames <= a.checksums.size and frames <= b.checksums.size
+  require every seat: Seat {
+    min(a.log.roster.drops[seat] else frames, frames)
+      == min(b.log.roster.drops[seat] else frames, frames)
+  }
+
   decreases frames
 
   claim a.past[frames] == b.past[frames]
@@ -369,5 +439,6 @@ pub proof fn clients_agree(a: Session, b: Session, frames: Size) {
     clients_agree(a, b, frames - 1)
 
     prove a.past[frames].row == b.past[frames].row
+    prove a.past[frames].leaving == b.past[frames].leaving
   }
 }

@@ -1,6 +1,6 @@
 // Keeps the notices that players have given on each other, and settles who is dropped, and where.
 
-import ./world { PlayerCount, Seat, max_players }
+import ./world { PlayerCount, Seat, Seats, max_players, nobody }
 
 // Says that one player has given up on another, whose input they first lack for `frame`.
 pub data Notice { giver: Seat, leaver: Seat, frame: Size }
@@ -103,6 +103,18 @@ pub fn Roster.give(edit self, wanted: Notice, frames_confirmed: Size) -> Notice 
   @add(notice, frames_confirmed)
   @given[notice.leaver] = notice.frame
   notice
+}
+
+// Says that a player is in the match, and hasn't been dropped at this frame or an earlier one.
+pub fn Roster.plays_in(self, frame: Size, seat: Seat) -> Bool {
+  seat < @player_count and not (@drops[seat] is some(drop) and drop <= frame)
+}
+
+// Returns the players whose drop frame this is.
+pub fn Roster.leaving_in(self, frame: Size) -> Seats {
+  var leaving = nobody
+  for seat in 0..max_players { leaving[seat] = @drops[seat] == frame }
+  leaving
 }
 
 // Says that this client has given notice about a player, and doesn't know that it's agreed.
@@ -222,6 +234,23 @@ spec fn lacks_a_notice(
 ) -> Bool {
   any giver in 0..player_count {
     giver != leaver and drops[giver] is none and notices[leaver][giver] is none
+  }
+}
+
+// Says that a frame depends on a player's input. Claims use this and the code uses `plays_in`, so
+// that one slip can't change both.
+pub spec fn Roster.needs(self, frame: Int, seat: Seat) -> Bool {
+  seat < @player_count and if @drops[seat] is some(drop) { frame < drop } else { true }
+}
+
+// Says that this client's own notice may yet take a player out of this frame.
+pub spec fn Roster.is_in_doubt(self, frame: Int, seat: Seat) -> Bool {
+  @drops[seat] is none and @given[seat] is some(named) and named <= frame
+}
+
+pub spec fn Roster.are_leaving(self, leaving: Seats, frame: Int) -> Bool {
+  every seat in 0..max_players {
+    leaving[seat] == (@drops[seat] is some(drop) and drop == frame)
   }
 }
 
