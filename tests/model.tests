@@ -1,28 +1,55 @@
 // Compares sessions with a model that saves nothing, and plays the whole match again each time. The
 // two share only the game's rules.
 
+import arrays
 import random
+import /checksums { Checksum }
 import /events { Event }
 import /inputs { Input }
 import /pitch { Buttons, button_down, button_kick, button_left, button_right, button_up }
 import /rollback { Session, Update }
+import /roster { Notice }
 import /world { Effect, PlayerCount, Row, Seat, World }
 
 const match_frames = 240
+const seats: List<Seat> = [0, 1, 2, 3]
 
 type Model {
   player_count: PlayerCount,
   limit: Size,
   known: List<[Buttons?; 4]> = List.filled(match_frames + 1, [none; 4]),
+  heard: Set<Notice> = Set(),
+  drops: [Size?; 4] = [none; 4],
+  // This client's own notice, until it's agreed.
+  pending: Notice? = none,
   played: Size = 0,
   // What a caller who obeyed the events would have started, and kept.
   started: Set<(Int, Effect)> = Set(),
   kept: Set<(Int, Effect)> = Set(),
 }
 
+fn Model.is_out(self, frame: Size, seat: Seat) -> Bool {
+  @drops[seat] is some(drop) and frame >= drop
+}
+
 fn Model.absent(self, frame: Size) -> List<Seat> {
-  seats: List<Seat> = [0, 1, 2, 3]
-  seats.filter(seat => seat < @player_count and @known[frame][seat] is none)
+  seats.filter(
+    seat => seat < @player_count and not @is_out(frame, seat) and @known[frame][seat] is none
+  )
+}
+
+fn Model.hear(edit self, notice: Notice) {
+  @heard.add(notice)
+  for _ in 0..2 {
+    for leaver in 0..@player_count {
+      left = seats.filter(seat => seat < @player_count and @drops[seat] is none)
+      counted = @heard.keys().filter(one => one.leaver == leaver and left.has(one.giver))
+      if left.has(leaver) and left.size > 2 and counted.size == left.size - 1 {
+        @drops[leaver] = counted.map(one => one.frame).max()
+        if @pending?.leaver == leaver { @pending = none }
+      }
+    }
+  }
 }
 
 fn Model.obey(edit self, event: Event) {
@@ -39,6 +66,7 @@ fn effects_between(before: World, after: World) -> List<Effect> {
   if before.kickoff_in == 1 { effects.push(:kickoff) }
   if after.latest.bounce { effects.push(:bounce) }
   for seat in 0..4 {
+    if after.gone[seat] and not before.gone[seat] { effects.push(:departure(seat)) }
     if after.players[seat].cooldown > before.players[seat].cooldown { effects.push(:kick(seat)) }
   }
 
@@ -47,17 +75,21 @@ fn effects_between(before: World, after: World) -> List<Effect> {
 
 fn Model.check(edit self, update: Update, was_advance: Bool) {
   var gap = 0
-  while @absent(gap).is_empty() { gap += 1 }
+  while @absent(gap).is_empty() and @pending?.frame != gap { gap += 1 }
   must_wait = was_advance and @played + 1 - gap > @limit
   if was_advance and not must_wait { @played += 1 }
-  expect update.waiting_for == if must_wait { @absent(gap) } else { [] }
+  late = seats.filter(seat => @absent(gap).has(seat) or @pending?.leaver == seat)
+  expect update.waiting_for == if must_wait { late } else { [] }
   expect update.frames_played == @played and update.frames_confirmed == min(gap, @played)
 
   var now = World { player_count: @player_count }, held: Row = [0; 4]
   var certain = Set<(Int, Effect)>(), guessed = Set<(Int, Effect)>()
   for frame in 0..@played {
-    for seat in 0..4 { held[seat] = @known[frame][seat] else held[seat] }
-    next = now.step(held)
+    for seat in 0..4 {
+      held[seat] = if @is_out(frame, seat) { 0 } else { @known[frame][seat] else held[seat] }
+    }
+
+    next = now.step(held, arrays.map(@drops, drop => drop == frame))
     for effect in effects_between(now, next) {
       if frame < gap { certain.add((frame, effect)) } else { guessed.add((frame, effect)) }
     }
@@ -161,4 +193,151 @@ test "clients agree with the model and each other, whatever order their inputs a
   expect seen.any(event => event.effect is :goal(_) and event.status is :confirmed)
   expect seen.any(event => event.effect is :goal(_) and event.status is :canceled)
   expect seen.any(event => event.effect is :kickoff) and seen.any(event => event.effect is :bounce)
+}
+
+// The client of a player who stays, and what's on its way to it.
+type Stayer {
+  seat: Seat,
+  session: Session,
+  model: Model,
+  inputs: List<(Int, Input)>,
+  notices: List<(Int, Notice)> = [],
+  // The checksum of each frame, as it was when the frame was confirmed.
+  checksums: List<Checksum?> = [],
+}
+
+fn Stayer.add_input(edit self, input: Input) {
+  @session.add_input(input)
+  @model.known[input.frame][input.player] = input.buttons
+}
+
+fn Stayer.give_notice(edit self, leaver: Seat) -> Notice {
+  notice = @session.give_notice(@seat, leaver)
+  expect @model.known.find_where(row => row[leaver] is none) == notice.frame
+  @model.pending = notice
+  @model.hear(notice)
+  notice
+}
+
+fn Stayer.tick(edit self, tick: Int, edit seen: List<Event>) {
+  while @inputs.last() is some((at, input)) and at <= tick {
+    @add_input(input)
+    _ = @inputs.pop()
+  }
+
+  for (_, notice) in @notices.filter(((at, _)) => at == tick) {
+    @session.add_notice(notice)
+    @model.hear(notice)
+  }
+
+  advances = @model.played < match_frames and tick % 7 != 0
+  update = if advances { @session.advance() } else { @session.settle() }
+  @model.check(update, advances)
+  for seat in 0..4 { expect @session.drop_frame(seat) == @model.drops[seat] }
+  for frame in @checksums.size..update.frames_confirmed {
+    @checksums.push(@session.checksum(frame))
+  }
+
+  seen += update.events
+}
+
+fn send(edit rng: random.Rng, notice: Notice, tick: Int, edit stayers: List<Stayer>) {
+  for edit stayer in stayers {
+    for _ in 0..=rng.below(2) { stayer.notices.push((tick + 1 + rng.below(60), notice)) }
+  }
+}
+
+// Plays a match in which the leavers are dropped in turn. Each client hears a different amount from
+// them, some of it after giving notice, and gets the rest of what it needs from a friend.
+fn play_with_drops(
+  edit rng: random.Rng,
+  player_count: PlayerCount,
+  leavers: [Seat],
+  edit seen: List<Event>,
+) -> List<Stayer> {
+  inputs = lively_match(edit rng, player_count)
+  quits_at = [20 + rng.below(150), 20 + rng.below(150)]
+  var stayers = List<Stayer>()
+  for seat in seats.filter(one => one < player_count and not leavers.has(one)) {
+    limit = [0, 1, 8, 60][rng.below(4)]
+    heard_to = [quits_at[0] + rng.below(40), quits_at[1] + rng.below(40)]
+    sent = inputs.filter(
+      input => not (leavers.find(input.player) is some(turn) and input.frame >= heard_to[turn])
+    )
+    stayers.push(Stayer {
+      seat,
+      session: Session(player_count, limit),
+      model: Model { player_count, limit },
+      inputs: arrivals(edit rng, sent, 40),
+    })
+  }
+
+  // The second leaver's notice counts in the first drop, and the first's counts for nothing.
+  if leavers is [first, second] {
+    send(
+      edit rng,
+      Notice { giver: second, leaver: first, frame: quits_at[0] },
+      quits_at[0],
+      edit stayers,
+    )
+    send(
+      edit rng,
+      Notice { giver: first, leaver: second, frame: 239 },
+      rng.below(240),
+      edit stayers,
+    )
+  }
+
+  for tick in 0..2_000 {
+    for at in 0..stayers.size {
+      turn = stayers[at].model.drops.count(drop => drop is not none)
+      if leavers.get(turn) is some(leaver)
+          and stayers[at].model.pending is none
+          and tick > quits_at[turn]
+          and rng.below(20) == 0 {
+        notice = stayers[at].give_notice(leaver)
+        send(edit rng, notice, tick, edit stayers)
+      }
+
+      for leaver in leavers {
+        frame = stayers[at].session.first_missing(leaver)
+        is_needed = stayers[at].model.drops[leaver] is some(drop) and frame < drop
+        if is_needed
+            and stayers[rng.below(stayers.size)].session.input(frame, leaver) is some(input) {
+          stayers[at].add_input(input)
+        }
+      }
+
+      stayers[at].tick(tick, edit seen)
+    }
+
+    if stayers.all(stayer => stayer.checksums.size == match_frames) { return stayers }
+  }
+
+  panic("the match is stuck")
+}
+
+test "those who stay agree with the model and each other, whatever order notices arrive in" {
+  set_time_limit(120s)
+  var seen = List<Event>()
+  for seed in 0..18 {
+    var rng = random.new(seed)
+    (player_count, leaving) = [(3, 1), (4, 1), (4, 2)][seed % 3]
+    var order = copy seats[..player_count]
+    rng.shuffle(edit order)
+    stayers = play_with_drops(edit rng, player_count, order[..leaving], edit seen)
+    for stayer in stayers {
+      expect stayer.model.drops == stayers[0].model.drops
+      expect stayer.session.confirmed_world().gone.count(gone => gone) == leaving
+      expect stayer.session.confirmed_world() == stayers[0].session.confirmed_world()
+      for frame, first_seen in stayer.checksums {
+        expect first_seen == stayer.session.checksum(frame)
+          and first_seen == stayers[0].checksums[frame]
+      }
+    }
+  }
+
+  // A drop is agreed before it's played, so only other effects are canceled.
+  expect seen.any(event => event.status is :canceled)
+  expect not seen.any(event => event.effect is :departure(_) and event.status is :canceled)
 }
