@@ -1,7 +1,7 @@
 # Notes
 
 ## Open questions
-- **Should an outage that cuts everyone off count toward the 180 ticks?** By the ticket's words it would, and then whoever's packets came back last would be dropped, or clients would give notice on different players and wait for ever. So the Rust client counts a tick of someone's silence only while it's in touch with all the others who'd stay, which means that it has heard from each in the last 30 ticks.
+- **How long should a friend get to come back after an outage that cut everyone off?** By the ticket's words, no time at all: whoever's packets came back a tick late would be dropped, or clients would give notice on different players and wait for ever. So the Rust client calls a player silent only once it has been back in touch with all the others for 30 ticks, with no gap longer than that.
 
 ## Rules that must always hold
 The rules about agreeing speak of the players who stay.

@@ -1,9 +1,18 @@
 //! One player's end of a match. This is the part that a real client would copy.
 
 use std::collections::BTreeSet;
-use stet_rollback::{Checksum, Effect, Input, Session, Status, Update, Verdict, BUTTON_KICK};
+use stet_rollback::{
+    stet::Error::Failed, BadNotice, Checksum, Effect, Input, Notice, Session, Status, Update,
+    Verdict, BUTTON_KICK, MAX_PLAYERS,
+};
 
 use crate::Result;
+
+/// A player is dropped once all the others have heard nothing from them for this many ticks.
+const PATIENCE: usize = 180;
+
+/// A friend is in touch while the gaps between their packets are no more than this many ticks.
+const LONGEST_GAP: usize = 30;
 
 /// What one client sends another on each tick. It may be lost, repeated, overtaken or damaged.
 #[derive(Clone)]
@@ -14,6 +23,22 @@ pub struct Packet {
     /// The sender has the receiver's inputs for every frame before this one.
     pub acknowledged: usize,
     pub checksum: Option<Checksum>,
+    pub news: News,
+    /// Dropped players' inputs, which the receiver needs and hasn't acknowledged.
+    pub passed_on: Vec<Input>,
+}
+
+/// What a client tells the others so that they can drop a player.
+#[derive(Clone, Default)]
+pub struct News {
+    /// The sender's tick, so that news that was overtaken can be told from the latest.
+    pub tick: usize,
+    /// The players whom the sender has stopped hearing from.
+    pub silent: [bool; MAX_PLAYERS as usize],
+    /// The first frame for which the sender lacks each player's input.
+    pub first_missing: [usize; MAX_PLAYERS as usize],
+    /// Every notice that the sender has, in the order that it took them.
+    pub notices: Vec<Notice>,
 }
 
 #[derive(Clone, Default)]
@@ -23,6 +48,12 @@ struct Friend {
     unchecked: Option<Checksum>,
     /// How many frames the checksums that we've compared with theirs cover.
     frames_compared: usize,
+    news: News,
+    /// The tick that came next when we last heard from them.
+    heard_at: usize,
+    /// The same, for their first packet after a long gap.
+    back_at: usize,
+    drop_frame: Option<usize>,
 }
 
 pub struct Client {
@@ -32,6 +63,8 @@ pub struct Client {
     /// `BUTTON_KICK` if it was held during a wait, until the next frame takes it. Otherwise 0.
     unused_kick: u8,
     friends: Vec<Friend>,
+    ticks: usize,
+    notices: Vec<Notice>,
     pub latest: Update,
     /// Stands in for the sounds that have been started, and may have to be stopped.
     pub tentative: BTreeSet<(usize, Effect)>,
@@ -49,6 +82,8 @@ impl Client {
             own_inputs: Vec::new(),
             unused_kick: 0,
             friends: vec![Friend::default(); players],
+            ticks: 0,
+            notices: Vec::new(),
             tentative: BTreeSet::new(),
             confirmed: Vec::new(),
             disagrees_with: BTreeSet::new(),
@@ -58,6 +93,8 @@ impl Client {
     /// Plays a frame with the buttons that are held now, unless the world has to wait. A kick
     /// that a wait leaves unused goes into the next frame that we give buttons for.
     pub fn tick(&mut self, buttons: u8) -> Result<()> {
+        self.watch_for_a_leaver()?;
+
         // After a wait, this frame's input has already been sent, and mustn't change.
         let frame = self.session.frames_played()?;
         if frame == self.own_inputs.len() {
@@ -79,27 +116,42 @@ impl Client {
 
     /// Takes the place of `tick` after the last frame, until `has_finished`.
     pub fn settle(&mut self) -> Result<()> {
+        self.watch_for_a_leaver()?;
         self.latest = self.session.settle()?;
         self.play_effects();
         self.compare_checksums()
     }
 
-    /// Says whether a match of this length has been compared with every friend's, to its end. Only
-    /// then is `disagrees_with` complete. Keep sending for a while, so that they can finish too.
+    /// Says whether a match of this length has been compared to its end with every friend who
+    /// stays. Only then is `disagrees_with` complete. Keep sending for a while, so that they can
+    /// finish too.
     pub fn has_finished(&self, frames: usize) -> bool {
-        self.friends
-            .iter()
-            .enumerate()
-            .all(|(seat, friend)| seat == self.seat || friend.frames_compared >= frames)
+        self.staying()
+            .all(|(_, friend)| friend.frames_compared >= frames)
+    }
+
+    /// Returns the first frame that's played without this player, if they've been dropped.
+    pub fn drop_frame(&self, seat: usize) -> Option<usize> {
+        self.friends[seat].drop_frame
     }
 
     pub fn packet_for(&self, friend: usize) -> Result<Packet> {
-        Ok(Packet {
+        let mut packet = Packet {
             from: self.seat,
-            inputs: self.own_inputs[self.friends[friend].acknowledged..].to_vec(),
+            inputs: Vec::new(),
             acknowledged: self.session.first_missing(friend as i64)?,
-            checksum: self.latest.checksum,
-        })
+            checksum: None,
+            news: self.news()?,
+            passed_on: Vec::new(),
+        };
+        // Someone who has been dropped only needs to hear of it.
+        let friend = &self.friends[friend];
+        if friend.drop_frame.is_none() {
+            packet.inputs = self.own_inputs[friend.acknowledged..].to_vec();
+            packet.checksum = self.latest.checksum;
+            packet.passed_on = self.inputs_to_pass_on(friend)?;
+        }
+        Ok(packet)
     }
 
     /// An error means that the packet was damaged, or that an earlier one was. The match can go on.
@@ -117,6 +169,14 @@ impl Client {
             return Err("a packet has someone else's inputs".into());
         }
 
+        if friend.drop_frame.is_some() {
+            return Ok(());
+        }
+        if self.ticks - friend.heard_at > LONGEST_GAP {
+            friend.back_at = self.ticks;
+        }
+        friend.heard_at = self.ticks;
+
         // A friend who took a wrong input may repeat a bad part in every packet, until the other
         // parts get through. So those are used first, and the errors come afterward.
         let sent = self.own_inputs.len();
@@ -126,6 +186,8 @@ impl Client {
         let checksum = packet.checksum.filter(|checksum| checksum.frame < sent);
         // The older one is kept, since a friend's newest might always be ahead of us.
         friend.unchecked = friend.unchecked.or(checksum);
+        let news = self.take_news(packet);
+        let passed_on = self.take_passed_on(&packet.passed_on);
         for input in &packet.inputs {
             self.session.add_input(input)?;
         }
@@ -135,6 +197,117 @@ impl Client {
         }
         if checksum != packet.checksum {
             return Err("a packet confirms inputs that were never sent".into());
+        }
+        news.and(passed_on)
+    }
+
+    /// Returns the friends who haven't been dropped, with their seats.
+    fn staying(&self) -> impl Iterator<Item = (usize, &Friend)> {
+        let friends = self.friends.iter().enumerate();
+        friends.filter(|(seat, friend)| *seat != self.seat && friend.drop_frame.is_none())
+    }
+
+    /// Says that we've long heard nothing from this player, though we do hear the others. After an
+    /// outage that cut everyone off, whoever came back a moment late would otherwise be dropped.
+    fn is_silent(&self, leaver: usize) -> bool {
+        self.staying().all(|(seat, friend)| {
+            let gap = self.ticks - friend.heard_at;
+            if seat == leaver {
+                gap > PATIENCE
+            } else {
+                gap <= LONGEST_GAP && self.ticks - friend.back_at > LONGEST_GAP
+            }
+        })
+    }
+
+    fn should_give_up_on(&self, leaver: usize) -> bool {
+        let others = || self.staying().filter(|(seat, _)| *seat != leaver);
+        let has_given_notice = |giver: usize| {
+            let players = (giver as i64, leaver as i64);
+            self.notices
+                .iter()
+                .any(|notice| (notice.giver, notice.leaver) == players)
+        };
+        others().any(|(seat, _)| has_given_notice(seat))
+            || self.is_silent(leaver) && others().all(|(_, friend)| friend.news.silent[leaver])
+    }
+
+    fn watch_for_a_leaver(&mut self) -> Result<()> {
+        self.ticks += 1;
+        let Some((leaver, _)) = self
+            .staying()
+            .find(|(seat, _)| self.should_give_up_on(*seat))
+        else {
+            return Ok(());
+        };
+        match self.session.give_notice(self.seat as i64, leaver as i64) {
+            Err(Failed(BadNotice::OneAtATime | BadNotice::OnlyTwoLeft)) => Ok(()),
+            notice => self.take_notice(notice?),
+        }
+    }
+
+    fn take_notice(&mut self, notice: Notice) -> Result<()> {
+        if self.notices.contains(&notice) {
+            return Ok(());
+        }
+        self.session.add_notice(&notice)?;
+        self.notices.push(notice);
+        for (friend, seat) in self.friends.iter_mut().zip(0..) {
+            friend.drop_frame = self.session.drop_frame(seat)?;
+        }
+        Ok(())
+    }
+
+    fn news(&self) -> Result<News> {
+        let mut news = News {
+            tick: self.ticks,
+            notices: self.notices.clone(),
+            ..News::default()
+        };
+        for (seat, _) in self.staying() {
+            news.silent[seat] = self.is_silent(seat);
+        }
+        for seat in 0..self.friends.len() {
+            news.first_missing[seat] = self.session.first_missing(seat as i64)?;
+        }
+        Ok(news)
+    }
+
+    fn take_news(&mut self, packet: &Packet) -> Result<()> {
+        let known = &mut self.friends[packet.from].news;
+        if packet.news.tick >= known.tick {
+            known.clone_from(&packet.news);
+        }
+        for &notice in &packet.news.notices {
+            self.take_notice(notice)?;
+        }
+        Ok(())
+    }
+
+    fn inputs_to_pass_on(&self, friend: &Friend) -> Result<Vec<Input>> {
+        let mut inputs = Vec::new();
+        for (seat, leaver) in self.friends.iter().enumerate() {
+            let Some(drop_frame) = leaver.drop_frame else {
+                continue;
+            };
+            for frame in friend.news.first_missing[seat]..drop_frame {
+                match self.session.input(frame, seat as i64)? {
+                    Some(input) => inputs.push(input),
+                    None => break,
+                }
+            }
+        }
+        Ok(inputs)
+    }
+
+    /// The packet's own notices have been taken first, so we know of any drop that its sender does.
+    fn take_passed_on(&mut self, inputs: &[Input]) -> Result<()> {
+        for input in inputs {
+            let drop_frame = self.session.drop_frame(input.player)?;
+            if drop_frame.is_none_or(|frame| input.frame >= frame) {
+                return Err("a packet passes on an input that no drop needs".into());
+            }
+            self.session.add_input(input)?;
         }
         Ok(())
     }
@@ -155,7 +328,8 @@ impl Client {
 
     fn compare_checksums(&mut self) -> Result<()> {
         for (seat, friend) in self.friends.iter_mut().enumerate() {
-            let Some(checksum) = friend.unchecked.take() else {
+            // A leaver may have confirmed frames with themselves in, which we play without them.
+            let (Some(checksum), None) = (friend.unchecked.take(), friend.drop_frame) else {
                 continue;
             };
             match self.session.compare(&checksum)? {

@@ -4,6 +4,8 @@ mod bot;
 pub mod client;
 pub mod network;
 
+use std::collections::BTreeSet;
+
 use bot::Bot;
 use client::Client;
 use network::{Conditions, Network};
@@ -13,6 +15,8 @@ pub type Result<T> = std::result::Result<T, Box<dyn std::error::Error>>;
 pub struct Match {
     pub clients: Vec<Client>,
     pub network: Network,
+    /// The seats of the clients that are no longer running.
+    pub stopped: BTreeSet<usize>,
     bots: Vec<Bot>,
     frames: usize,
 }
@@ -30,20 +34,23 @@ impl Match {
         Ok(Match {
             clients: seats.clone().map(new_client).collect::<Result<_>>()?,
             network: Network::new(conditions, seed),
+            stopped: BTreeSet::new(),
             bots: seats.map(|seat| Bot::new(seat, seed)).collect(),
             frames,
         })
     }
 
     pub fn is_over(&self) -> bool {
-        self.clients
-            .iter()
-            .all(|client| client.has_finished(self.frames))
+        let mut clients = self.clients.iter().enumerate();
+        clients
+            .all(|(seat, client)| self.stopped.contains(&seat) || client.has_finished(self.frames))
     }
 
     pub fn tick(&mut self) -> Result<()> {
         for (to, packet) in self.network.tick() {
-            self.clients[to].receive(&packet)?;
+            if !self.stopped.contains(&to) {
+                self.clients[to].receive(&packet)?;
+            }
         }
         self.play()
     }
@@ -51,6 +58,9 @@ impl Match {
     /// Does the rest of a tick, once its packets have been delivered.
     pub fn play(&mut self) -> Result<()> {
         for (seat, client) in self.clients.iter_mut().enumerate() {
+            if self.stopped.contains(&seat) {
+                continue;
+            }
             if client.latest.frames_played < self.frames {
                 client.tick(self.bots[seat].buttons(&client.latest.world))?;
             } else {

@@ -75,11 +75,10 @@ fn picture(update: &Update) -> String {
     let mut put = |body: Body, mark| {
         cells[cell(body.y, HALF_WIDTH, ROWS)][cell(body.x, HALF_LENGTH, COLUMNS)] = mark
     };
-    for (player, mark) in world.players[..world.player_count as usize]
-        .iter()
-        .zip('0'..)
-    {
-        put(player.body, mark);
+    for (seat, mark) in (0..world.player_count as usize).zip('0'..) {
+        if !world.gone[seat] {
+            put(world.players[seat].body, mark);
+        }
     }
     put(world.ball, 'o');
 

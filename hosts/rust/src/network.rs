@@ -1,6 +1,6 @@
 //! A bad connection, simulated so that a seed repeats it exactly.
 
-use std::collections::BTreeMap;
+use std::collections::{BTreeMap, BTreeSet};
 
 use crate::{client::Packet, Rng};
 
@@ -15,6 +15,8 @@ pub struct Conditions {
 
 pub struct Network {
     pub conditions: Conditions,
+    /// The senders and receivers between whom every packet is lost.
+    pub dead_links: BTreeSet<(usize, usize)>,
     rng: Rng,
     now: usize,
     in_flight: BTreeMap<usize, Vec<(usize, Packet)>>,
@@ -24,6 +26,7 @@ impl Network {
     pub fn new(conditions: Conditions, seed: u64) -> Network {
         Network {
             conditions,
+            dead_links: BTreeSet::new(),
             rng: Rng(seed),
             now: 0,
             in_flight: BTreeMap::new(),
@@ -31,6 +34,9 @@ impl Network {
     }
 
     pub fn send(&mut self, to: usize, packet: Packet) {
+        if self.dead_links.contains(&(packet.from, to)) {
+            return;
+        }
         let copies = if self.rng.below(20) == 0 { 2 } else { 1 };
         for _ in 0..copies {
             if self.rng.below(100) >= self.conditions.loss_percent {

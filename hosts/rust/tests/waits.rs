@@ -12,10 +12,8 @@ fn hear_until(client: &mut Client, end: usize) {
         buttons: 0,
     };
     let packet = Packet {
-        from: 1,
         inputs: (0..end).map(idle).collect(),
-        acknowledged: 0,
-        checksum: None,
+        ..Client::new(1, 2, 0).unwrap().packet_for(0).unwrap()
     };
     client.receive(&packet).unwrap();
 }
