@@ -2,8 +2,8 @@
 
 use std::collections::BTreeSet;
 use stet_rollback::{
-    stet::Error::Failed, BadNotice, Checksum, Effect, Input, Notice, Session, Status, Update,
-    Verdict, BUTTON_KICK, MAX_PLAYERS,
+    stet::Error::Failed, BadNotice, Checksum, Effect, Event, Input, Notice, Session, Status,
+    Update, Verdict, BUTTON_KICK, MAX_PLAYERS,
 };
 
 use crate::Result;
@@ -93,6 +93,9 @@ impl Client {
     /// Plays a frame with the buttons that are held now, unless the world has to wait. A kick
     /// that a wait leaves unused goes into the next frame that we give buttons for.
     pub fn tick(&mut self, buttons: u8) -> Result<()> {
+        if self.is_dropped() {
+            return self.settle();
+        }
         self.watch_for_a_leaver()?;
 
         // After a wait, this frame's input has already been sent, and mustn't change.
@@ -116,6 +119,10 @@ impl Client {
 
     /// Takes the place of `tick` after the last frame, until `has_finished`.
     pub fn settle(&mut self) -> Result<()> {
+        if self.is_dropped() {
+            self.stand_down();
+            return Ok(());
+        }
         self.watch_for_a_leaver()?;
         self.latest = self.session.settle()?;
         self.play_effects();
@@ -124,15 +131,23 @@ impl Client {
 
     /// Says whether a match of this length has been compared to its end with every friend who
     /// stays. Only then is `disagrees_with` complete. Keep sending for a while, so that they can
-    /// finish too.
+    /// finish too. It's also true if we've been dropped.
     pub fn has_finished(&self, frames: usize) -> bool {
-        self.staying()
-            .all(|(_, friend)| friend.frames_compared >= frames)
+        self.is_dropped()
+            || self
+                .staying()
+                .all(|(_, friend)| friend.frames_compared >= frames)
     }
 
     /// Returns the first frame that's played without this player, if they've been dropped.
     pub fn drop_frame(&self, seat: usize) -> Option<usize> {
         self.friends[seat].drop_frame
+    }
+
+    /// Says whether we've heard that the others dropped us. There's no way back, and whatever we
+    /// confirmed from our `drop_frame` on is void.
+    pub fn is_dropped(&self) -> bool {
+        self.drop_frame(self.seat).is_some()
     }
 
     pub fn packet_for(&self, friend: usize) -> Result<Packet> {
@@ -156,6 +171,9 @@ impl Client {
 
     /// An error means that the packet was damaged, or that an earlier one was. The match can go on.
     pub fn receive(&mut self, packet: &Packet) -> Result<()> {
+        if self.is_dropped() {
+            return Ok(());
+        }
         let friend = self
             .friends
             .get_mut(packet.from)
@@ -247,10 +265,17 @@ impl Client {
     }
 
     fn take_notice(&mut self, notice: Notice) -> Result<()> {
-        if self.notices.contains(&notice) {
+        if self.is_dropped() || self.notices.contains(&notice) {
             return Ok(());
         }
-        self.session.add_notice(&notice)?;
+        match self.session.add_notice(&notice) {
+            // We went on hearing the others, and confirmed frames that they play without us.
+            Err(Failed(BadNotice::TooLate(drop))) if drop.player == self.seat as i64 => {
+                self.friends[self.seat].drop_frame = Some(drop.frame);
+                return Ok(());
+            }
+            added => added?,
+        }
         self.notices.push(notice);
         for (friend, seat) in self.friends.iter_mut().zip(0..) {
             friend.drop_frame = self.session.drop_frame(seat)?;
@@ -310,6 +335,19 @@ impl Client {
             self.session.add_input(input)?;
         }
         Ok(())
+    }
+
+    /// Cancels the effects that are running, since their frames will never be confirmed.
+    fn stand_down(&mut self) {
+        let canceled = self.tentative.iter().map(|(frame, effect)| Event {
+            frame: *frame,
+            effect: effect.clone(),
+            status: Status::Canceled,
+        });
+        self.latest.events = canceled.collect();
+        self.latest.frames_replayed = 0;
+        self.latest.waiting_for.clear();
+        self.play_effects();
     }
 
     fn play_effects(&mut self) {

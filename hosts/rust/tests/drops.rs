@@ -1,7 +1,7 @@
 //! Matches in which a friend drops out, or only seems to.
 
 use kickabout::{network::Conditions, Match};
-use stet_rollback::Effect;
+use stet_rollback::{Effect, Status};
 
 const SLOW: Conditions = Conditions {
     delay: 5,
@@ -168,4 +168,68 @@ fn the_world_waits_while_two_friends_are_silent_at_once() {
 
     game.stopped = [3].into();
     finish_with(&mut game, &[0, 1, 2]);
+}
+
+#[test]
+fn a_friend_who_hears_but_is_not_heard_is_dropped_and_says_so() {
+    for seed in 0..4 {
+        let mut game = Match::new(&[12; 4], 3_600, SLOW, seed).unwrap();
+        run(&mut game, 600);
+        run_without(&mut game, 600, |from, _| from == 3);
+        assert!(game.clients[3].is_dropped());
+        let stopped_at = game.clients[3].latest.frames_played;
+        finish_with(&mut game, &[0, 1, 2]);
+
+        let leaver = &game.clients[3];
+        assert_eq!(leaver.drop_frame(3), game.clients[0].drop_frame(3));
+        assert!(leaver.drop_frame(3).unwrap() < leaver.latest.frames_confirmed);
+        assert_eq!(leaver.latest.frames_played, stopped_at);
+        assert!(leaver.tentative.is_empty() && leaver.disagrees_with.is_empty());
+    }
+}
+
+#[test]
+fn a_friend_who_was_cut_off_hears_of_their_drop_from_anyone_and_cancels_their_effects() {
+    let mut game = Match::new(&[300; 4], 600, SLOW, 1).unwrap();
+    run_without(&mut game, 400, |from, to| from == 3 || to == 3);
+    let running = game.clients[3].tentative.len();
+    assert!(running > 0 && !game.clients[3].is_dropped());
+
+    let packet = game.clients[1].packet_for(3).unwrap();
+    let leaver = &mut game.clients[3];
+    leaver.receive(&packet).unwrap();
+    assert_eq!(leaver.drop_frame(3), Some(0));
+    for expected in [running, 0] {
+        leaver.tick(0).unwrap();
+        let statuses: Vec<_> = leaver
+            .latest
+            .events
+            .iter()
+            .map(|event| event.status)
+            .collect();
+        assert_eq!(statuses, vec![Status::Canceled; expected]);
+    }
+    finish_with(&mut game, &[0, 1, 2]);
+}
+
+#[test]
+fn a_second_leaver_who_missed_the_first_drop_learns_of_their_own() {
+    let mut game = Match::new(&[12; 4], 600, SLOW, 1).unwrap();
+    run(&mut game, 50);
+    game.stopped.insert(3);
+    run(&mut game, 150);
+    // Player 2 gives notice, and hears nothing more until both drops have been made.
+    while game.clients[2]
+        .packet_for(0)
+        .unwrap()
+        .news
+        .notices
+        .is_empty()
+    {
+        run(&mut game, 1);
+    }
+    run_without(&mut game, 30, |_, to| to == 2);
+    run_without(&mut game, 300, |from, to| from == 2 || to == 2);
+    finish_with(&mut game, &[0, 1]);
+    assert_eq!(game.clients[2].drop_frame(2), game.clients[0].drop_frame(2));
 }
