@@ -24,6 +24,8 @@ pub struct Packet {
     pub acknowledged: usize,
     pub checksum: Option<Checksum>,
     pub news: News,
+    /// A notice can't be taken back, so one that was damaged could stop the match for good.
+    pub news_digest: u64,
     /// Dropped players' inputs, which the receiver needs and hasn't acknowledged.
     pub passed_on: Vec<Input>,
 }
@@ -39,6 +41,25 @@ pub struct News {
     pub first_missing: [usize; MAX_PLAYERS as usize],
     /// Every notice that the sender has, in the order that it took them.
     pub notices: Vec<Notice>,
+}
+
+impl News {
+    /// Hashes the news and its sender, in the manner of FNV-1a.
+    fn digest(&self, from: usize) -> u64 {
+        let notices = self
+            .notices
+            .iter()
+            .flat_map(|notice| [notice.giver as usize, notice.leaver as usize, notice.frame]);
+        [from, self.tick]
+            .into_iter()
+            .chain(self.silent.map(usize::from))
+            .chain(self.first_missing)
+            .chain(notices)
+            .flat_map(|number| (number as u64).to_le_bytes())
+            .fold(0xcbf29ce484222325, |hash, byte| {
+                (hash ^ u64::from(byte)).wrapping_mul(0x100000001b3)
+            })
+    }
 }
 
 #[derive(Clone, Default)]
@@ -151,12 +172,14 @@ impl Client {
     }
 
     pub fn packet_for(&self, friend: usize) -> Result<Packet> {
+        let news = self.news()?;
         let mut packet = Packet {
             from: self.seat,
             inputs: Vec::new(),
             acknowledged: self.session.first_missing(friend as i64)?,
             checksum: None,
-            news: self.news()?,
+            news_digest: news.digest(self.seat),
+            news,
             passed_on: Vec::new(),
         };
         // Someone who has been dropped only needs to hear of it.
@@ -299,6 +322,9 @@ impl Client {
     }
 
     fn take_news(&mut self, packet: &Packet) -> Result<()> {
+        if packet.news.digest(packet.from) != packet.news_digest {
+            return Err("a packet's news is damaged".into());
+        }
         let known = &mut self.friends[packet.from].news;
         if packet.news.tick >= known.tick {
             known.clone_from(&packet.news);

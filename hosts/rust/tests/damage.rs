@@ -211,3 +211,75 @@ fn no_damage_stops_a_match_or_hides_a_disagreement_once_the_line_clears() {
         }
     }
 }
+
+/// Flips a bit in one of the fields that a drop uses, and says whether the packet had that field.
+fn damage_a_drop(packet: &mut Packet, field: usize, rng: &mut Rng) -> bool {
+    let width = [2, 6, 6, 64][rng.below(4)];
+    let bit = 1usize << rng.below(width);
+    let news = &mut packet.news;
+    let (seat, at) = (rng.below(4), rng.below(news.notices.len().max(1)));
+    match (
+        field,
+        news.notices.get_mut(at),
+        packet.passed_on.first_mut(),
+    ) {
+        (0, _, _) => news.tick ^= bit,
+        (1, _, _) => news.silent[seat] ^= true,
+        (2, _, _) => news.first_missing[seat] ^= bit,
+        (3, _, _) => packet.news_digest ^= bit as u64,
+        (4, Some(notice), _) => notice.giver ^= bit as i64,
+        (5, Some(notice), _) => notice.leaver ^= bit as i64,
+        (6, Some(notice), _) => notice.frame ^= bit,
+        (7, _, Some(input)) => input.frame ^= bit,
+        (8, _, Some(input)) => input.player ^= bit as i64,
+        (9, _, Some(input)) => input.buttons ^= bit as u8,
+        _ => return false,
+    }
+    true
+}
+
+#[test]
+fn no_damage_changes_a_drop_or_hides_a_disagreement_in_it() {
+    for field in 0..10 {
+        for seed in 0..6 {
+            // Only player 1 hears player 3, who gives 26 inputs and then stops.
+            let mut game = Match::new(&[12; 4], 40, SLOW, seed).unwrap();
+            game.network.dead_links = [(3, 0), (3, 2)].into();
+            for _ in 0..60 {
+                game.tick().unwrap();
+            }
+            game.stopped.insert(3);
+
+            let (mut rng, mut flips) = (Rng(seed), 0);
+            println!("damaging field {field}, with seed {seed}");
+            finish(&mut game, |_, packet| {
+                if rng.below(2) == 0 {
+                    flips += usize::from(damage_a_drop(packet, field, &mut rng));
+                }
+            });
+            assert!(flips > 0);
+
+            for (seat, client) in game.clients[..3].iter().enumerate() {
+                let drops = [0, 1, 2, 3].map(|player| client.drop_frame(player));
+                assert_eq!(drops, [None, None, None, Some(26)]);
+                let differing = &really_differing(&game, seat) - &[3].into();
+                assert_eq!(client.disagrees_with, differing);
+                // Only an input that's passed on can be taken wrongly.
+                assert!(differing.is_empty() || field >= 7);
+            }
+        }
+    }
+}
+
+#[test]
+fn a_packet_cannot_pass_on_the_inputs_of_someone_who_stays() {
+    let (mut game, mut packet) = after_an_outage();
+    packet.passed_on = vec![Input {
+        frame: 20,
+        player: 0,
+        buttons: 31,
+    }];
+    let answer = game.clients[0].receive(&packet);
+    finish(&mut game, |_, _| {});
+    assert!(answer.is_err() && really_differing(&game, 0).is_empty());
+}
