@@ -91,6 +91,17 @@ pub spec fn InputLog.is_with(self, earlier: InputLog, input: Input) -> Bool {
   }
 }
 
+// Says that two logs were never given different buttons for the same player and frame.
+pub spec fn InputLog.is_compatible(self, other: InputLog) -> Bool {
+  @player_count == other.player_count and every frame: Size {
+    every seat: Seat {
+      @accepted(frame, seat) is none
+        or other.accepted(frame, seat) is none
+        or @accepted(frame, seat) == other.accepted(frame, seat)
+    }
+  }
+}
+
 pub spec fn InputLog.has_same_inputs(self, other: InputLog) -> Bool {
   @player_count == other.player_count and @runs == other.runs and identical(@early, other.early)
 }
@@ -140,6 +151,7 @@ pub fn InputLog.add_notice(edit self, notice: Notice, frames_confirmed: Size) fa
   claim fails == (old @roster).must_refuse(notice, frames_confirmed)
   claim if succeeds { @roster == (old @roster).after(notice) } else { identical(self, old self) }
   claim @has_same_inputs(old self) and @frames_complete >= old @frames_complete
+  claim @roster.keeps_all_of(old @roster)
 
   @roster.add(notice, frames_confirmed)
   @frames_complete = count_complete(@runs, @roster)
@@ -156,6 +168,7 @@ pub fn InputLog.give_notice(edit self, giver: Seat, leaver: Seat, frames_confirm
   }
 
   claim @has_same_inputs(old self) and @frames_complete >= old @frames_complete
+  claim @roster.keeps_all_of(old @roster)
 
   notice = @roster.give(Notice { giver, leaver, frame: @runs[leaver].size }, frames_confirmed)
   @frames_complete = count_complete(@runs, @roster)

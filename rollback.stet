@@ -9,7 +9,7 @@ import ./events {
   report_played,
 }
 import ./inputs { BadInput, Input, InputLog }
-import ./roster { BadNotice, Notice, Roster }
+import ./roster { BadNotice, Notice, Roster, drop_is_shared }
 import ./world { Effect, Happenings, PlayerCount, Row, Seat, Seats, World, max_players, nobody }
 
 part history
@@ -415,15 +415,7 @@ proof fn ordered_reports_can_be_obeyed(earlier: Session, later: Session, events:
 // same drops in the frames that they've confirmed, have the same worlds and checksums for those.
 // Nothing is asked of when the inputs came, or of history limits.
 pub proof fn clients_agree(a: Session, b: Session, frames: Size) {
-  require a.log.player_count == b.log.player_count
-  require every frame: Size {
-    every seat: Seat {
-      a.log.accepted(frame, seat) is none
-        or b.log.accepted(frame, seat) is none
-        or a.log.accepted(frame, seat) == b.log.accepted(frame, seat)
-    }
-  }
-
+  require a.log.is_compatible(b.log)
   require frames <= a.checksums.size and frames <= b.checksums.size
   require every seat: Seat {
     min(a.log.roster.drops[seat] else frames, frames)
@@ -441,4 +433,59 @@ pub proof fn clients_agree(a: Session, b: Session, frames: Size) {
     prove a.past[frames].row == b.past[frames].row
     prove a.past[frames].leaving == b.past[frames].leaving
   }
+}
+
+// Two players who stay have the same drops in all the frames that both have confirmed, so they have
+// the same worlds and checksums, even if one knows of a drop and the other doesn't yet.
+pub proof fn stayers_agree(a: Session, a_seat: Seat, b: Session, b_seat: Seat, frames: Size) {
+  spec ours = a.log.roster
+  spec theirs = b.log.roster
+
+  require a.log.is_compatible(b.log) and ours.is_compatible(theirs)
+  require ours.is_stayer_to(a_seat, theirs) and theirs.is_stayer_to(b_seat, ours)
+  require frames <= a.checksums.size and frames <= b.checksums.size
+
+  claim every seat: Seat {
+    ours.drops[seat] is none or theirs.drops[seat] is none or ours.drops[seat] == theirs.drops[seat]
+  }
+
+  claim a.past[frames] == b.past[frames]
+  claim frames == 0 or a.checksums[frames - 1] == b.checksums[frames - 1]
+
+  prove every seat: Seat {
+    (ours.drops[seat] is none
+        or theirs.drops[seat] is none
+        or ours.drops[seat] == theirs.drops[seat])
+      and min(ours.drops[seat] else frames, frames) == min(theirs.drops[seat] else frames, frames)
+  } by {
+    drop_is_shared(ours, theirs, b_seat, seat)
+    drop_is_shared(theirs, ours, a_seat, seat)
+    confirms_nothing_in_doubt(a, seat)
+    confirms_nothing_in_doubt(b, seat)
+  }
+
+  clients_agree(a, b, frames)
+}
+
+// From giving its notice until the drop is agreed, a client confirms nothing from that frame on.
+pub proof fn confirms_nothing_in_doubt(session: Session, leaver: Seat) {
+  spec roster = session.log.roster
+  claim if roster.drops[leaver] is none and roster.given[leaver] is some(frame) {
+    session.checksums.size <= frame
+  }
+}
+
+// A player who stays is never told that a friend's notice has come too late, so they never have to
+// choose between the drop and a frame that they've confirmed.
+pub proof fn stayer_is_never_too_late(session: Session, seat: Seat, notice: Notice, leaver: Seat) {
+  spec roster = session.log.roster
+  spec next = roster.after(notice)
+
+  require roster.is_stayer_to(seat, next)
+
+  claim if roster.drops[leaver] is none and next.drops[leaver] is some(frame) {
+    session.checksums.size <= frame
+  }
+
+  confirms_nothing_in_doubt(session, leaver)
 }

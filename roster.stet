@@ -55,6 +55,7 @@ pub type Roster {
 }
   claim are_agreed(@notices, @drops, @player_count, @first_out)
   claim players_left(@drops, @player_count) >= 2
+  claim every seat in @player_count..max_players { @given[seat] is none }
   // No drop is left unmade.
   claim players_left(@drops, @player_count) == 2 or every leaver in 0..@player_count {
     @drops[leaver] is not none or lacks_a_notice(@notices, @drops, @player_count, leaver)
@@ -85,6 +86,7 @@ pub fn Roster.add(edit self, notice: Notice, frames_confirmed: Size) fails BadNo
 // Gives this client's own notice, or returns the one that it has already given about that leaver.
 pub fn Roster.give(edit self, wanted: Notice, frames_confirmed: Size) -> Notice fails BadNotice {
   claim fails == (old self).must_not_give(wanted, frames_confirmed)
+  claim @player_count == old @player_count and @keeps_all_of(old self)
   claim if succeeds {
     result == (old self).own_notice(wanted) and @is_with_own(old self, result)
   } else {
@@ -131,6 +133,8 @@ fn Roster.check_players(self, notice: Notice) fails BadNotice {
 pub fn Roster.after(self, notice: Notice) -> Roster {
   claim result.player_count == @player_count and result.given == @given
   claim result.keeps_all_of(self)
+  claim never panics
+  claim terminates
   claim every leaver: Seat {
     every giver: Seat {
       result.notices[leaver][giver]
@@ -150,6 +154,7 @@ pub fn Roster.after(self, notice: Notice) -> Roster {
     decreases players_left(drops, @player_count)
     invariant are_agreed(notices, drops, @player_count, first_out)
     invariant players_left(drops, @player_count) >= 2
+    invariant @first_out is none or first_out == @first_out
     invariant every seat: Seat { @drops[seat] is none or drops[seat] == @drops[seat] }
 
     drops[drop.player] = drop.frame
@@ -289,12 +294,43 @@ pub spec fn Roster.is_with_own(self, earlier: Roster, notice: Notice) -> Bool {
 
 // Says that this roster has every notice and drop that the earlier one has, unchanged.
 pub spec fn Roster.keeps_all_of(self, earlier: Roster) -> Bool {
-  every seat: Seat {
+  (earlier.first_out is none or @first_out == earlier.first_out) and every seat: Seat {
     (earlier.drops[seat] is none or @drops[seat] == earlier.drops[seat])
       and (earlier.given[seat] is none or @given[seat] == earlier.given[seat])
       and every giver: Seat {
         earlier.notices[seat][giver] is none
           or @notices[seat][giver] == earlier.notices[seat][giver]
       }
+  }
+}
+
+// Says that this is the roster of a player who stays, and that the other has no notice in that
+// player's name except those that they gave.
+pub spec fn Roster.is_stayer_to(self, seat: Seat, other: Roster) -> Bool {
+  seat < other.player_count and other.drops[seat] is none and every leaver: Seat {
+    other.notices[leaver][seat] is none or other.notices[leaver][seat] == @given[leaver]
+  }
+}
+
+// Says that no two notices differ only in their frames, and that the first drops, if both have made
+// one, are of the same player.
+pub spec fn Roster.is_compatible(self, other: Roster) -> Bool {
+  @player_count == other.player_count
+    and (@first_out is none or other.first_out is none or @first_out == other.first_out)
+    and every leaver: Seat {
+      every giver: Seat {
+        @notices[leaver][giver] is none
+          or other.notices[leaver][giver] is none
+          or @notices[leaver][giver] == other.notices[leaver][giver]
+      }
+    }
+}
+
+// A drop that one client has made is at the same frame for a friend who stays, or else that friend
+// is still holding back from a frame that's no later.
+pub proof fn drop_is_shared(ours: Roster, theirs: Roster, friend: Seat, leaver: Seat) {
+  require ours.is_compatible(theirs) and theirs.is_stayer_to(friend, ours)
+  claim if ours.drops[leaver] is some(frame) {
+    theirs.drops[leaver] == frame or theirs.is_in_doubt(frame, leaver)
   }
 }
