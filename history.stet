@@ -27,14 +27,13 @@ fn Session.replay(edit self, edit events: List<Event>) -> Size {
   first = @frames_confirmed()
   var previous = @confirmed, count = 0
   for at in 0..@history.size {
-    invariant @history.size == old @history.size and 0 <= count <= at
     invariant previous == before(@confirmed, @history, at)
     invariant count > 0 or previous == before(@confirmed, old @history, at)
     invariant every i in 0..at - count { (old self).is_right_at(i) }
     invariant count == 0 or not (old self).is_right_at(at - count)
-    invariant every i in at..@history.size { @history[i] == (old @history)[i] }
     invariant every i in 0..at { @history[i].follows(before(@confirmed, @history, i)) }
 
+    // The frames so far are mended, and the events are just what that changed.
     invariant every i in 0..at {
       @history[i].is_best(@log, first + i, before(@confirmed, @history, i))
     }
@@ -100,7 +99,6 @@ fn Session.confirm(edit self, edit events: List<Event>) {
   count = min(@log.frames_complete - first, @history.size)
   for at in 0..count {
     invariant @checksums.size == first + at and @past.size == first + at + 1
-    invariant (old @past).is_prefix_of(@past)
     invariant @confirmed == before(old @confirmed, @history, at) and @confirmed == @past[first + at]
     invariant every frame in 0..first + at { @past[frame + 1].is_real(@log, frame) }
     invariant every frame in 0..first + at { @past[frame + 1].follows(@past[frame]) }
@@ -113,6 +111,8 @@ fn Session.confirm(edit self, edit events: List<Event>) {
     }
 
     invariant every i in 0..at { @past[first + i + 1] == @history[i] }
+
+    // Each effect of the frames so far has been confirmed once.
     invariant every event: Event {
       events.count_of(event)
         == (old events).count_of(event) + once_if(

@@ -459,7 +459,11 @@ pub proof fn stayers_agree(a: Session, a_seat: Seat, b: Session, b_seat: Seat, f
       and min(ours.drops[seat] else frames, frames) == min(theirs.drops[seat] else frames, frames)
   } by {
     drop_is_shared(ours, theirs, b_seat, seat)
+
+    // The same goes for a drop that only `b` has made.
     drop_is_shared(theirs, ours, a_seat, seat)
+
+    // Whoever hasn't made the drop yet has stopped short of it.
     confirms_nothing_in_doubt(a, seat)
     confirms_nothing_in_doubt(b, seat)
   }

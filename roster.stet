@@ -154,7 +154,6 @@ pub fn Roster.after(self, notice: Notice) -> Roster {
     decreases players_left(drops, @player_count)
     invariant are_agreed(notices, drops, @player_count, first_out)
     invariant players_left(drops, @player_count) >= 2
-    invariant @first_out is none or first_out == @first_out
     invariant every seat: Seat { @drops[seat] is none or drops[seat] == @drops[seat] }
 
     drops[drop.player] = drop.frame
