@@ -126,3 +126,68 @@ fn an_hour_can_arrive_backward_after_a_minute_of_guesses() {
     // This was recorded along with those in tests/compatibility.tests.
     assert_eq!(update.checksum.unwrap().value, 9304952641989619829);
 }
+
+#[test]
+fn a_notice_that_is_out_of_range_is_refused() {
+    let mut session = Session::new(3, 8).unwrap();
+    for (giver, leaver, frame) in [(-1, 2, 0), (0, 4, 0), (0, 2, usize::MAX)] {
+        let notice = Notice {
+            giver,
+            leaver,
+            frame,
+        };
+        assert!(matches!(
+            session.add_notice(&notice),
+            Err(stet::Error::Call(_))
+        ));
+    }
+    assert!(matches!(
+        session.give_notice(0, 3),
+        Err(stet::Error::Failed(BadNotice::NoSuchPlayer))
+    ));
+    assert_eq!(session.give_notice(0, 2).unwrap().frame, 0);
+}
+
+#[test]
+fn an_hour_of_a_leavers_inputs_is_kept_and_has_no_effect() {
+    const MINUTE: usize = 60 * 60;
+    const HOUR: usize = 60 * MINUTE;
+    let notice = Notice {
+        giver: 1,
+        leaver: 2,
+        frame: 0,
+    };
+
+    // One drops the leaver at once. The other first guesses a minute, and hears all that they press.
+    let mut prompt = Session::new(3, 0).unwrap();
+    let mut late = Session::new(3, MINUTE).unwrap();
+    for session in [&mut prompt, &mut late] {
+        session.give_notice(0, 2).unwrap();
+    }
+    prompt.add_notice(&notice).unwrap();
+    for frame in 0..HOUR {
+        if frame == MINUTE {
+            assert_eq!(late.advance().unwrap().waiting_for, [2]);
+            late.add_notice(&notice).unwrap();
+            assert_eq!(late.settle().unwrap().frames_replayed, MINUTE);
+        }
+        late.add_input(&input(frame, 2, BUTTON_RIGHT | BUTTON_KICK))
+            .unwrap();
+        for session in [&mut prompt, &mut late] {
+            for player in 0..2 {
+                session
+                    .add_input(&input(frame, player, (frame / 37 % 32) as u8))
+                    .unwrap();
+            }
+            session.advance().unwrap();
+        }
+    }
+
+    let update = late.settle().unwrap();
+    assert_eq!(update, prompt.settle().unwrap());
+    assert_eq!(update.frames_confirmed, HOUR);
+    assert_eq!(late.first_missing(2).unwrap(), HOUR);
+
+    // This was recorded from a run. If it changes, new builds can't drop a player with old ones.
+    assert_eq!(update.checksum.unwrap().value, 13852174473328179914);
+}
