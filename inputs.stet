@@ -56,7 +56,7 @@ pub fn InputLog.new(player_count: PlayerCount) -> InputLog {
   InputLog { player_count, roster: Roster(player_count) }
 }
 
-pub fn InputLog.get(self, frame: Size, seat: Seat) -> Buttons? {
+pub inline fn InputLog.get(self, frame: Size, seat: Seat) -> Buttons? {
   claim result == @accepted(frame, seat)
 
   if seat >= @player_count { return none }
@@ -201,7 +201,7 @@ fn first_held_up_by(runs: Runs, roster: Roster, seat: Seat) -> Size? {
 // Returns the row to play a frame with. A player whose input is missing is guessed to be holding
 // what they held in `previous`, the row that the frame before was played with. One who has been
 // dropped holds nothing, whatever they sent.
-pub fn InputLog.best_row(self, frame: Size, previous: Row) -> Row {
+pub inline fn InputLog.best_row(self, frame: Size, previous: Row) -> Row {
   claim @is_best_row(result, frame, previous)
 
   var row = previous

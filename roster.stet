@@ -114,6 +114,9 @@ pub fn Roster.plays_in(self, frame: Size, seat: Seat) -> Bool {
 
 // Returns the players whose drop frame this is.
 pub fn Roster.leaving_in(self, frame: Size) -> Seats {
+  // This is asked of every unconfirmed frame on every tick, and most matches have no drop.
+  if @first_out is none { return nobody }
+
   var leaving = nobody
   for seat in 0..max_players { leaving[seat] = @drops[seat] == frame }
   leaving
