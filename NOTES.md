@@ -39,4 +39,5 @@ The rules about agreeing speak of the players who stay.
 - The Rust client has one set of buttons for each frame. They never change once they're given. If kick is held on any tick whose buttons go unused because of a wait, the next frame that it gives buttons for includes kick. That's one frame, however many taps there were, and directions aren't carried over.
 - The Rust client plays on after a damaged packet. It reports one that it can tell is wrong, and still uses its sound parts, unless it can't tell who sent it. A damaged checksum can be reported as a disagreement. It never acts on a notice, or a report of silence, that doesn't match its digest.
 - The Rust client gives notice once it and all the others who'd stay have heard nothing from a player for 180 ticks, or once one of them has given notice. It passes on the leaver's inputs, and finishes without their checksums. One dead link drops nobody, and the world waits until it's mended.
+- A client goes by the order in which it takes notices, so a leaver's own session can count a notice that those who stay don't. The Rust client avoids that by sending every notice that it has, in order.
 - A dropped player can't come back. Their Rust client says so once it hears, cancels its tentative effects and plays no more. What it confirmed from the drop frame on is void.

@@ -1,6 +1,6 @@
 # Rollback for a Ball Game
 
-A library for Rust that runs a ball game for two to four players on a slow connection. It guesses the inputs that haven't arrived, replays when a guess proves wrong, and says which effects to keep or cancel. Your client keeps the sockets, the clock, sound and drawing.
+A library for Rust that runs a ball game for two to four players on a slow connection. It guesses the inputs that haven't arrived, replays when a guess proves wrong, and says which effects to keep or cancel. If a friend drops out, the others can play on. Your client keeps the sockets, the clock, sound and drawing.
 
 ## Build it, and watch a match
 
@@ -45,12 +45,32 @@ fn main() -> Result<(), Box<dyn std::error::Error>> {
 | `settle()` | The same without a new frame, for a pause or the end of a match. |
 | `frames_played()` | The frame that your next input is for. After a wait it hasn't moved, so don't add another. Save a kick that's tapped meanwhile for the next frame, as the Rust client does. |
 | `first_missing(player)` | The frame that a friend should resend from. |
+| `give_notice(me, leaver)`, `add_notice(&notice)` | Give up on a player, and record a friend's notice. Any order is fine, and so are repeats. |
+| `drop_frame(player)` | The first frame that's played without them, if they've been dropped. |
+| `input(frame, player)` | Reads back an accepted input, for a friend who lacks it. |
 | `confirmed_world()` | The last world that no input can change. |
-| `checksum(frame)`, `compare(&theirs)` | Spot a disagreement. A checksum covers the whole match up to a confirmed frame, so you needn't send each one. Compare the last frame's with every friend's before you trust the result of a match. |
+| `checksum(frame)`, `compare(&theirs)` | Spot a disagreement. A checksum covers the whole match up to a confirmed frame, so you needn't send each one. Compare the last frame's with that of every friend who stays before you trust the result of a match. |
 
-A missing input is guessed to be the same as in the frame before. Each kick, bounce, goal and kickoff is first `Tentative` (start it), and then `Confirmed` (keep it) or `Canceled` (stop it), perhaps in the same update. Its frame and effect identify it. Act on every event, in order. An update gives its tentative and canceled events first, and then its confirmed ones. Each of those two groups goes by frame, and within a frame the order is kickoff, kicks by seat, bounce, the left team's goal, the right team's goal.
+A missing input is guessed to be the same as in the frame before. Each kick, bounce, goal, kickoff and departure is first `Tentative` (start it), and then `Confirmed` (keep it) or `Canceled` (stop it), perhaps in the same update. Its frame and effect identify it. Act on every event, in order. An update gives its tentative and canceled events first, and then its confirmed ones. Each of those two groups goes by frame, and within a frame the order is departures by seat, kickoff, kicks by seat, bounce, the left team's goal, the right team's goal.
 
 A tick's work grows with the number of unconfirmed frames. A session keeps each confirmed frame's buttons and checksum, which is about 3 MB for an hour. It also keeps every input that comes early, however early, so limit what you pass on from a peer that you don't trust. Checksums catch accidents, and not a client that lies.
+
+## When a friend drops out
+
+1. Each client that stays calls `give_notice`, and sends the notice to everyone. It names the first frame for which that client lacks the leaver's input, and can't be taken back. Until the drop is agreed, the client confirms nothing from that frame on, and any wait names the leaver.
+2. The drop is agreed once there's a notice from every other player who hasn't been dropped. Its frame is the highest that they name.
+3. The leaver's real inputs are still needed for the frames before that, so pass them on with `input`.
+4. The drop frame has a `Departure` effect. From then on `world.gone` marks the leaver, who doesn't run, kick, block or line up. Their inputs are accepted, and have no effect. Checksums show the drop from its frame on, so stop comparing the leaver's.
+
+Drops go one at a time, and leave at least two players. A refused notice changes nothing, and `BadNotice` says why. A dropped player can't come back, and what they confirmed from the drop frame on is void. They learn of it from `drop_frame`, or from `BadNotice::TooLate` if they had confirmed that frame.
+
+The Rust client does all this by itself. It gives notice once it and all the others who'd stay have heard nothing from a player for 180 ticks, or once one of them has given notice. After an outage that cut everyone off, it first allows 30 ticks for the last to come back. `is_dropped` says that it has been dropped itself.
+
+The limits:
+- If a second player goes silent before a drop is complete, the world may wait for ever. A drop is complete once all who stay have every notice, and the leaver's inputs up to its frame.
+- It also waits for ever if those who stay give notice on different players, or if one of the last two leaves.
+- One dead link between two players drops nobody, so the world waits until it's mended.
+- A build from before drops plays along with the same checksums, but gives no notice. Only that player can then be dropped. The Rust client's packets have new fields.
 
 ## Blocking a shot
 
@@ -60,21 +80,25 @@ The limit is a squeeze. If a wall or another player also touches the ball, from 
 
 ## What's proved
 
-- **Everyone confirms the same frames.** Two sessions with the same number of players, which were never given different buttons for the same player and frame, have the same world and checksum for each frame that both have confirmed. The order of arrival and the history limits make no difference.
-- **A goal is confirmed once,** in the update that confirms its frame, and only when everyone's inputs for that frame and all earlier ones are known. The same goes for other effects. A frame changes the score only by its goal.
+- **Everyone confirms the same frames.** Two sessions with the same number of players, which were never given different buttons for the same player and frame, and have the same drops in the frames that both have confirmed, have the same world and checksum for each frame that both have confirmed. The order of arrival and the history limits make no difference.
+- **A drop is made exactly when it's agreed,** at the highest frame that's named, and never leaves fewer than two players. The first leaver's notices don't count in the second drop. No accepted notice or drop ever changes. A notice is refused only for the reasons that `BadNotice` gives, always for those, and then changes nothing. Which reason is reported is only tested.
+- **Those who stay drop a player at the same frame,** and agree on all that they've both confirmed, even while only one knows of the drop. That supposes that notices arrive as they were given, and that the two dropped the same player first. That they always do is only tested.
+- **Your notice protects what you've confirmed.** It names your first missing frame, and you confirm nothing from there on until it's agreed. So while you stay, no drop comes too late for you, unless a notice was forged in your name.
+- **A player who has gone stays as they were,** and doesn't kick. The ball's move ends where it would without them. They depart in their drop frame, and from then on are played with no buttons.
+- **A goal is confirmed once,** in the update that confirms its frame, and only when everyone's inputs for that frame and all earlier ones are known, apart from a dropped player's from their drop frame on. The same goes for other effects. A frame changes the score only by its goal.
 - **The world waits** exactly when one more frame would outrun its history, and otherwise plays one.
-- **A wrong guess leaves no trace.** Each update's world is what comes of playing from the start with every input that's known, and guessing only the others. `frames_replayed` counts from the first wrong guess.
-- **Your buttons act at once.** A new frame is played with all the buttons that were given for it, whoever else is late.
+- **A wrong guess leaves no trace.** Each update's world is what comes of playing from the start with every input and drop that's known, and guessing only the other inputs. `frames_replayed` counts from the first wrong guess.
+- **Your buttons act at once.** A new frame is played with all the buttons that were given for it, whoever else is late, unless their player has been dropped.
 - **Events are exactly what changed.** An effect is reported as tentative when it appears, and canceled when it disappears, once each time. A confirmed one is never canceled.
 - **Events come in the order given above.** If you act on them in that order, you're never told to keep or stop an effect that isn't running, or to start one that is. After each update, the effects left running are just those of the unconfirmed frames.
-- **An accepted input is never lost or changed,** and a refused one changes nothing. No call undoes a confirmed frame, or lowers `frames_played`.
+- **An accepted input is never lost or changed,** and `input` reads back just those. A refused one changes nothing. No call undoes a confirmed frame, or lowers `frames_played`.
 - **`first_missing` is exact.** That player's input is missing for that frame and known for every earlier one, so it never acknowledges a lost input. It fails only for a player who isn't in the match.
 - **A goal goes by where the ball's move ends.** A ball in play scores exactly when its center ends past the end line, and between the posts or level with one. It bounces exactly when it would end anywhere else off the pitch, and otherwise it ends up just there. The move includes the players' pushes, whose strength and direction are only tested, and any block that cuts it short.
 - **After a goal, the ball lies in that goal's mouth** until the kickoff. It's on the end line, level with where its scoring move ended.
 - **A player's block is never late.** At any speed, a ball that would end its move in their body, coming from outside, is stopped less than 150 mm in. They stop no ball without touching it, unless it's slower than 8 mm a frame along each axis. That's proved of each player's block by itself. Applying the first block, and the rebound that follows, are only tested.
-- **A kick happens** exactly when a player who has finished their cooldown holds the button, with the ball in play and within reach. Only a kick starts a cooldown, which falls by one each frame until it's over or there's a kickoff.
-- **Play stops only for a goal, and always starts again.** The countdown falls by one each frame while the ball lies still. A kickoff happens exactly when it runs out, with the ball on the center spot and everyone back where they began.
-- **`add_input`, `advance`, `settle` and `first_missing` never hang.**
+- **A kick happens** exactly when a player on the pitch who has finished their cooldown holds the button, with the ball in play and within reach. Only a kick starts a cooldown, which falls by one each frame until it's over, there's a kickoff or the player goes.
+- **Play stops only for a goal, and always starts again.** The countdown falls by one each frame while the ball lies still. A kickoff happens exactly when it runs out, with the ball on the center spot and everyone who's left back where they began.
+- **`add_input`, `give_notice`, `add_notice`, `advance`, `settle` and `first_missing` never hang.**
 - **No index or arithmetic goes out of range,** apart from counts that would take more frames than could ever be played.
 
 The proofs are about one build. They use its own code for running, for pushing and blocking the ball and for making a checksum, so they can't tell if those are wrong or have changed.
@@ -83,11 +107,12 @@ The proofs are about one build. They use its own code for running, for pushing a
 
 - **That a square hit comes out in front, and a clip goes on.** [tests/blocks.tests](tests/blocks.tests) draws 120,000 shots, at every speed and angle.
 - **The rest of the physics:** how players run, how kicks and bumps push the ball, how it slows and where it rebounds to, the lengths of the cooldown and the countdown, the lineup, and that neither team is favored.
-- **That new builds can play against old ones.** [tests/compatibility.tests](tests/compatibility.tests) pins the checksums of five-minute matches of two, three and four players, each with goals at both ends, bounces, rebounds and kickoffs, of 50,000 close calls at the posts, the walls and the edge of a player's reach, and of 20,000 more at the edge of a body.
+- **That all who stay drop the same player first.** [roster.tests](roster.tests) draws 3,000 runs in which four clients give notice on anyone, and hear of it in any order.
+- **That new builds can play against old ones,** in a match where nobody is dropped. [tests/compatibility.tests](tests/compatibility.tests) pins the checksums of five-minute matches of two, three and four players, each with goals at both ends, bounces, rebounds and kickoffs, of 50,000 close calls at the posts, the walls and the edge of a player's reach, and of 20,000 more at the edge of a body.
 - **That different games get different checksums,** which a 64-bit hash makes only very likely.
-- **The Rust caller,** including the kicks that it saves during a wait, its resending, its recovery from damaged packets and its last comparison of checksums, and the code that carries values to it.
+- **The Rust caller,** including when it gives notice, the inputs that it passes on, the kicks that it saves during a wait, its resending, its recovery from damaged packets and its last comparison of checksums, and the code that carries values to it.
 
-The tests compare sessions with a model that replays the whole match on each call, and the inputs with a plain list. [test/hosts.sh](test/hosts.sh) has Rust clients play whole matches, some with bits flipped in each field of their packets.
+The tests compare sessions with a model that replays the whole match on each call, and the inputs with a plain list. [test/hosts.sh](test/hosts.sh) has Rust clients play whole matches, some with outages and drops, and some with bits flipped in each field of their packets.
 
 ## What's checked at run time
 

@@ -15,8 +15,9 @@ pub type BadNotice =
   | about_its_giver
   // A notice with the same players and another frame has already been accepted.
   | conflict
-  // This client's notice about another player isn't agreed yet.
+  // This client can't give notice, since its notice about another player isn't agreed yet.
   | one_at_a_time
+  // This client can't give notice, since a drop must leave two players.
   | only_two_left
   // It would complete this drop, at a frame that this client has confirmed. A client's own notice
   // rules that out for anyone else's drop, so this is how a leaver may learn of their own.

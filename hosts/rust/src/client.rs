@@ -70,7 +70,7 @@ struct Friend {
     /// How many frames the checksums that we've compared with theirs cover.
     frames_compared: usize,
     news: News,
-    /// The tick that came next when we last heard from them.
+    /// How many ticks we had run when we last heard from them.
     heard_at: usize,
     /// The same, for their first packet after a long gap.
     back_at: usize,
