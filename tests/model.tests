@@ -1,7 +1,6 @@
 // Compares sessions with a model that saves nothing, and plays the whole match again each time. The
 // two share only the game's rules.
 
-import arrays
 import random
 import /checksums { Checksum }
 import /events { Event }
@@ -89,7 +88,12 @@ fn Model.check(edit self, update: Update, was_advance: Bool) {
       held[seat] = if @is_out(frame, seat) { 0 } else { @known[frame][seat] else held[seat] }
     }
 
-    next = now.step(held, arrays.map(@drops, drop => drop == frame))
+    next = now.step(held, [
+      @drops[0] == frame,
+      @drops[1] == frame,
+      @drops[2] == frame,
+      @drops[3] == frame,
+    ])
     for effect in effects_between(now, next) {
       if frame < gap { certain.add((frame, effect)) } else { guessed.add((frame, effect)) }
     }
