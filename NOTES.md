@@ -1,7 +1,7 @@
 # Notes
 
 ## Open questions
-- **How long should a friend get to come back after an outage that cut everyone off?** By the ticket's words, no time at all: whoever's packets came back a tick late would be dropped, or clients would give notice on different players and wait for ever. So the Rust client calls a player silent only once it has been back in touch with all the others for 30 ticks, with no gap longer than that.
+- **Should players go on running while a winning goal is still a guess?** The ticket's cases have no history, so they don't say. Here the world stands still from that goal on, as it will if the guess is right, so nobody snaps back at the end and no guessed score passes the winning one. That's the exception in rule 4. Frames are still counted and buttons are still taken, and they act if the goal is canceled.
 
 ## Rules that must always hold
 The rules about agreeing speak of the players who stay.
@@ -9,7 +9,7 @@ The rules about agreeing speak of the players who stay.
 1. We all see the same confirmed frames, whatever order our inputs arrived in.
 2. A goal is confirmed once, and only when every input up to it is known, apart from a dropped player's from their drop frame on.
 3. The game waits when it would outrun its saved history, and at no other time.
-4. My buttons act on the very next frame, and a wrong guess about a friend's leaves no trace once the real ones arrive.
+4. My buttons act on the very next frame, unless it comes after a winning goal, and a wrong guess about a friend's leaves no trace once the real ones arrive.
 5. Every effect that I'm told to start is confirmed or canceled by the time its frame is confirmed, and never both.
 6. An input that was accepted is never lost or changed.
 7. If our games agree then so do our checksums, and if they don't, the checksums show it.
@@ -17,6 +17,9 @@ The rules about agreeing speak of the players who stay.
 9. After a goal, the ball lies in the goal's mouth.
 10. A ball that hits me square, with nothing else touching it, never comes out behind me.
 11. We all drop the same player at the same frame, whatever order notices and inputs arrive in, and nothing that we've confirmed ever changes.
+12. No team ever has more than the winning score, even in a guess.
+13. A match with no winning score is exactly as it was before there were any. One that has a winning score has the same worlds, effects and checksums up to and including its last frame.
+14. A result never rests on a guess. It comes with the update that confirms the winning goal, is the same for us all, and never changes.
 
 ## Other rules
 - Opposite buttons cancel out. Top speed is 120 mm a frame, or 85 along each axis on a diagonal, though that's 0.2% faster. Walls stop players, and players pass through each other.
@@ -33,11 +36,16 @@ The rules about agreeing speak of the players who stay.
 - Drops go one at a time, and leave at least two players. A friend's notice that can't count, since its giver has been dropped or only two players are left, is accepted and does nothing.
 - From the drop frame on, the leaver doesn't run, kick, block or line up, and their inputs are accepted but have no effect. Their entry in the world stays as it last was, and is marked as gone. The teams don't change.
 - A second drop can have the same frame as the first, or an earlier one.
-- The clients agree on when a match ends. The library knows no end.
+- A winning score is optional, and from 1 to 99. The goal that brings a team to it ends the match, even an own goal, with no need to lead by two. Nothing else does, so a team whose players have all been dropped hasn't lost yet. Any length is for the clients to agree on.
+- Once a match is over, the world stays as the goal left it, and no frame is played, confirmed or waited for. Inputs and notices are accepted or refused as before, and change no update.
+- `frames_played` never falls, so frames that were counted before the winning goal was confirmed stay counted. Those after the last frame are empty, and are never confirmed.
+- A friend's checksum for a frame after the last one disagrees, since their match went on.
 - Early inputs have no limit, in the library or in the Rust client, since the players are friends.
 - The first input to arrive for a player and frame stands. A friend who sends different buttons to different clients is caught by the checksums.
 - The Rust client has one set of buttons for each frame. They never change once they're given. If kick is held on any tick whose buttons go unused because of a wait, the next frame that it gives buttons for includes kick. That's one frame, however many taps there were, and directions aren't carried over.
 - The Rust client plays on after a damaged packet. It reports one that it can tell is wrong, and still uses its sound parts, unless it can't tell who sent it. A damaged checksum can be reported as a disagreement. It never acts on a notice, or a report of silence, that doesn't match its digest.
 - The Rust client gives notice once it and all the others who'd stay have heard nothing from a player for 180 ticks, or once one of them has given notice. It passes on the leaver's inputs, and finishes without their checksums. One dead link drops nobody, and the world waits until it's mended.
+- After an outage that cut everyone off, the Rust client calls a player silent only once it has been back in touch with all the others for 30 ticks, with no gap longer than that.
+- The Rust client finishes at the winning goal or the agreed length, whichever comes first, once it has compared the last frame's checksum with every friend who stays. If the length runs out first, there's no result. If a friend's match ends where its own doesn't, it reports a disagreement and finishes there, since no more of their inputs will come.
 - A client goes by the order in which it takes notices, so a leaver's own session can count a notice that those who stay don't. The Rust client avoids that by sending every notice that it has, in order.
-- A dropped player can't come back. Their Rust client says so once it hears, cancels its tentative effects and plays no more. What it confirmed from the drop frame on is void.
+- A dropped player can't come back. Their Rust client says so once it hears, cancels its tentative effects and plays no more. What it confirmed from the drop frame on is void, and so is a result that came of it.
