@@ -12,6 +12,19 @@ spec fn is_change(event: Event, first: Int, earlier: [Played], history: [Played]
   )
 }
 
+// Plays the frame after this one.
+fn Played.next(self, row: Row, leaving: Seats, winning_score: WinningScore?) -> Played {
+  if @world.score.winner(winning_score) is not none {
+    return Played { row: no_buttons, world: @world, is_after_win: true }
+  }
+
+  Played { row, leaving, world: @world.step(row, leaving) }
+}
+
+fn Played.happenings(self) -> Happenings {
+  if @is_after_win { Happenings {} } else { @world.latest }
+}
+
 // Plays the history again from its first wrong guess, and returns how many frames that took.
 fn Session.replay(edit self, edit events: List<Event>) -> Size {
   proved require events.is_empty()
@@ -31,7 +44,9 @@ fn Session.replay(edit self, edit events: List<Event>) -> Size {
     invariant count > 0 or previous == before(@confirmed, old @history, at)
     invariant every i in 0..at - count { (old self).is_right_at(i) }
     invariant count == 0 or not (old self).is_right_at(at - count)
-    invariant every i in 0..at { @history[i].follows(before(@confirmed, @history, i)) }
+    invariant every i in 0..at {
+      @history[i].follows(before(@confirmed, @history, i), @winning_score)
+    }
 
     // The frames so far are mended, and the events are just what that changed.
     invariant every i in 0..at {
@@ -48,10 +63,11 @@ fn Session.replay(edit self, edit events: List<Event>) -> Size {
     frame = first + at
     row = @log.best_row(frame, previous.row)
     leaving = @log.roster.leaving_in(frame)
-    if count > 0 or row != @history[at].row or leaving != @history[at].leaving {
-      next = previous.world.step(row, leaving)
-      report_played(edit events, frame, @history[at].world.latest, next.latest)
-      @history[at] = Played { row, leaving, world: next }
+    differs = row != @history[at].row or leaving != @history[at].leaving
+    if count > 0 or (differs and not @history[at].is_after_win) {
+      next = previous.next(row, leaving, @winning_score)
+      report_played(edit events, frame, @history[at].happenings(), next.happenings())
+      @history[at] = next
       count += 1
     }
 
@@ -75,17 +91,17 @@ fn Session.play(edit self, edit events: List<Event>) {
   previous = @present()
   row = @log.best_row(@frames_played(), previous.row)
   leaving = @log.roster.leaving_in(@frames_played())
-  next = previous.world.step(row, leaving)
-  report_played(edit events, @frames_played(), Happenings {}, next.latest)
-  @history.push(Played { row, leaving, world: next })
+  next = previous.next(row, leaving, @winning_score)
+  report_played(edit events, @frames_played(), Happenings {}, next.happenings())
+  @history.push(next)
 }
 
-// Confirms the frames that no player holds up.
+// Confirms the frames that no player holds up, as far as any winning goal.
 fn Session.confirm(edit self, edit events: List<Event>) {
   proved require @is_up_to_date() and can_add_changes(events, @frames_played())
   claim are_in_order(events)
   claim @is_up_to_date() and @frames_played() == (old self).frames_played()
-  claim @checksums.size == min(@frames_played(), @log.frames_complete)
+  claim @is_over() or @checksums.size == min(@frames_played(), @log.frames_complete)
   claim (old @past).is_prefix_of(@past)
   claim every event: Event {
     @shows(event.frame, event.effect) == (old self).shows(event.frame, event.effect)
@@ -96,12 +112,16 @@ fn Session.confirm(edit self, edit events: List<Event>) {
   }
 
   first = @frames_confirmed()
-  count = min(@log.frames_complete - first, @history.size)
+  certain = @frames_certain()
+  count = @history[..certain].find_where(played => played.is_after_win) else certain
   for at in 0..count {
     invariant @checksums.size == first + at and @past.size == first + at + 1
     invariant @confirmed == before(old @confirmed, @history, at) and @confirmed == @past[first + at]
     invariant every frame in 0..first + at { @past[frame + 1].is_real(@log, frame) }
-    invariant every frame in 0..first + at { @past[frame + 1].follows(@past[frame]) }
+    invariant every frame in 0..first + at {
+      @past[frame + 1].follows(@past[frame], @winning_score)
+    }
+
     invariant every frame, value in @checksums {
       value == next_checksum(
         @checksums.get(frame - 1) else 0,

@@ -9,8 +9,12 @@ import ./events {
   report_played,
 }
 import ./inputs { BadInput, Input, InputLog }
+import ./pitch { Team }
 import ./roster { BadNotice, Notice, Roster, drop_is_shared }
-import ./world { Effect, Happenings, PlayerCount, Row, Seat, Seats, World, max_players, nobody }
+import ./world {
+  Effect, Happenings, PlayerCount, Row, Score, Seat, Seats, WinningScore, World, max_players,
+  nobody,
+}
 
 part history
 
@@ -22,7 +26,7 @@ pub data Update {
   events: List<Event>,
   // How many frames have been played, which is also the number of the next one.
   frames_played: Size,
-  // How many of those are final.
+  // How many of those are final. None after a match's last frame ever is.
   frames_confirmed: Size,
   // The checksum of the last confirmed frame, if there is one, for friends to `compare`.
   checksum: Checksum?,
@@ -30,15 +34,28 @@ pub data Update {
   frames_replayed: Size,
   // If `advance` had to wait, the players that it's waiting for. Otherwise it's empty.
   waiting_for: List<Seat>,
+  // The match's result, once the winning goal is confirmed.
+  outcome: Outcome?,
 }
 
+// The result of a match that a team has won. The winning goal was scored in `last_frame`.
+pub data Outcome { winner: Team, score: Score, last_frame: Size }
+
 // The buttons that a frame was played with, who left in it, and the world that came of that.
-data Played { row: Row, leaving: Seats = nobody, world: World }
+data Played {
+  row: Row,
+  leaving: Seats = nobody,
+  world: World,
+  // A frame after a winning goal just repeats that goal's world. It keeps the match's time, in case
+  // the goal came of a wrong guess.
+  is_after_win: Bool = false,
+}
 
 // One client's view of a match.
 pub type Session {
   log: InputLog,
   history_limit: Size,
+  winning_score: WinningScore?,
   // There's one for each confirmed frame.
   checksums: List<u64> = [],
   // The last confirmed frame, or the start of the match. No replay goes back further.
@@ -53,7 +70,7 @@ pub type Session {
   // The confirmed frames come from the real inputs and the agreed drops alone.
   claim @past[0] == Played { row: no_buttons, world: World { player_count: @log.player_count } }
   claim every frame in 0..@checksums.size { @past[frame + 1].is_real(@log, frame) }
-  claim every frame in 0..@checksums.size { @past[frame + 1].follows(@past[frame]) }
+  claim every frame in 0..@checksums.size { @past[frame + 1].follows(@past[frame], @winning_score) }
   claim @confirmed == @past[@checksums.size]
   claim every frame, value in @checksums {
     value == next_checksum(
@@ -63,12 +80,15 @@ pub type Session {
     )
   }
   // Each later frame follows from the one before.
-  claim every at, played in @history { played.follows(before(@confirmed, @history, at)) }
+  claim every at, played in @history {
+    played.follows(before(@confirmed, @history, at), @winning_score)
+  }
   // No call takes back an input, a notice, a drop or a frame, even one that's added later.
   claim every pub method {
     @log.keeps_all_of(old @log)
       and (old @past).is_prefix_of(@past)
       and @checksums.size + @history.size >= old (@checksums.size + @history.size)
+      and @winning_score == old @winning_score
   }
 
 const no_buttons: Row = [0; max_players]
@@ -76,16 +96,32 @@ const no_buttons: Row = [0; max_players]
 // Starts a match. `history_limit` is how many frames may be played beyond the confirmed ones, so
 // with 0 nothing is ever guessed. Clients have to agree on `player_count`, but not on the limit.
 export fn Session.new(player_count: PlayerCount, history_limit: Size) -> Session {
-  claim result.log.player_count == player_count and result.history_limit == history_limit
-  claim result.frames_played() == 0 and result.log.roster == Roster(player_count)
-  claim every frame: Size {
-    every seat: Seat { result.log.accepted(frame, seat) is none }
-  }
+  claim result.is_new(player_count, history_limit) and result.winning_score is none
 
+  new_session(player_count, history_limit, none)
+}
+
+// Starts a match that ends when a team reaches `winning_score`. Clients have to agree on that too.
+export fn Session.with_winning_score(
+  player_count: PlayerCount,
+  history_limit: Size,
+  winning_score: WinningScore,
+) -> Session {
+  claim result.is_new(player_count, history_limit) and result.winning_score == winning_score
+
+  new_session(player_count, history_limit, winning_score)
+}
+
+fn new_session(
+  player_count: PlayerCount,
+  history_limit: Size,
+  winning_score: WinningScore?,
+) -> Session {
   start = Played { row: no_buttons, world: World { player_count } }
   Session {
     log: InputLog(player_count),
     history_limit,
+    winning_score,
     confirmed: start,
     past: proof_only([start]),
   }
@@ -171,7 +207,7 @@ export fn Session.drop_frame(self, player: Seat) -> Size? {
 }
 
 // Call this once a tick. It mends wrong guesses, plays one more frame unless that would outrun the
-// history, and confirms the frames whose inputs are all known.
+// history or the match is over, and confirms the frames whose inputs are all known.
 export fn Session.advance(edit self) -> Update {
   claim @is_up_to_date() and @is_described_by(result)
   claim @is_reported_by(result.events, old self) and @justifies(result.events)
@@ -181,29 +217,41 @@ export fn Session.advance(edit self) -> Update {
   claim (old self).must_replay(result.frames_replayed)
   claim terminates
 
-  // It waits exactly when one more frame would be too many to undo.
-  spec must_wait = old (@frames_played() + 1 - @log.frames_complete > @history_limit)
-  claim result.frames_played == (old self).frames_played() + if must_wait { 0 } else { 1 }
+  // Until the match's last frame has been played, it waits exactly when one more frame would be too
+  // many to undo.
+  spec has_ended = result.outcome is some(end) and end.last_frame < (old self).frames_played()
+  spec must_wait =
+    not has_ended and old (@frames_played() + 1 - @log.frames_complete > @history_limit)
+  claim result.frames_played
+    == (old self).frames_played() + if must_wait or has_ended { 0 } else { 1 }
   claim result.waiting_for.is_empty() == not must_wait
   claim if must_wait { result.waiting_for == @log.late_players() }
-  claim result.frames_played - result.frames_confirmed <= @history_limit
+  claim result.frames_played - result.frames_confirmed
+    <= if has_ended { old @history.size } else { @history_limit }
 
   // The new frame is played with the buttons that were given for it, whoever else is late.
-  claim must_wait or every seat: Seat {
-    if Size.of(result.frames_played - 1) is some(frame)
-        and @log.roster.needs(frame, seat)
-        and @log.accepted(frame, seat) is some(buttons) {
-      before(@confirmed, @history, @history.size).row[seat] == buttons
+  claim must_wait
+    or has_ended
+    or before(@confirmed, @history, @history.size).is_after_win
+    or every seat: Seat {
+      if Size.of(result.frames_played - 1) is some(frame)
+          and @log.roster.needs(frame, seat)
+          and @log.accepted(frame, seat) is some(buttons) {
+        before(@confirmed, @history, @history.size).row[seat] == buttons
+      }
     }
-  }
 
   var events = List<Event>()
   frames_replayed = @replay(edit events)
-  has_room = @frames_played() < @log.frames_complete + @history_limit
-  if has_room { @play(edit events) }
+  var waiting_for = List<Seat>()
+  if not @is_decided() {
+    has_room = @frames_played() < @log.frames_complete + @history_limit
+    if has_room { @play(edit events) } else { waiting_for = @log.late_players() }
+  }
+
   @confirm(edit events)
   proof ordered_reports_can_be_obeyed(old self, self, events)
-  @update(events, frames_replayed, if has_room { [] } else { @log.late_players() })
+  @update(events, frames_replayed, waiting_for)
 }
 
 // Does all that `advance` does except play a new frame. Use it in a pause, or to end a match.
@@ -259,6 +307,23 @@ fn Session.frames_confirmed(self) -> Size { @checksums.size }
 
 fn Session.present(self) -> Played { @history.last() else @confirmed }
 
+// Says that a winning goal has been played, and rests on no guess. Call it after a replay.
+fn Session.is_decided(self) -> Bool {
+  certain = @history[..@frames_certain()].last() else @confirmed
+  certain.world.score.winner(@winning_score) is not none
+}
+
+// Returns how many of the history's frames no player holds up.
+fn Session.frames_certain(self) -> Size {
+  min(@log.frames_complete - @frames_confirmed(), @history.size)
+}
+
+fn Session.outcome(self) -> Outcome? {
+  score = @confirmed.world.score
+  winner = try score.winner(@winning_score)
+  Outcome { winner, score, last_frame: @frames_confirmed() - 1 }
+}
+
 fn Session.update(
   self,
   take events: List<Event>,
@@ -273,21 +338,38 @@ fn Session.update(
     checksum: @checksums.last().map(value => Checksum { frame: @checksums.size - 1, value }),
     frames_replayed,
     waiting_for,
+    outcome: @outcome(),
   }
 }
 
-spec fn Played.follows(self, previous: Played) -> Bool {
-  @world == previous.world.step(@row, @leaving)
+spec fn Session.is_new(self, player_count: PlayerCount, history_limit: Size) -> Bool {
+  @log.player_count == player_count
+    and @history_limit == history_limit
+    and @frames_played() == 0
+    and @log.roster == Roster(player_count)
+    and every frame: Size {
+      every seat: Seat { @log.accepted(frame, seat) is none }
+    }
 }
 
-// Says that a frame was played with its real inputs and its agreed drops.
+// Says that the winning goal has been confirmed.
+spec fn Session.is_over(self) -> Bool { @confirmed.world.score.is_final(@winning_score) }
+
+spec fn Played.follows(self, previous: Played, winning_score: WinningScore?) -> Bool {
+  @is_after_win == previous.world.score.is_final(winning_score)
+    and @world == if @is_after_win { previous.world } else { previous.world.step(@row, @leaving) }
+}
+
+// Says that a frame is part of the match, and was played with its real inputs and its agreed drops.
 spec fn Played.is_real(self, log: InputLog, frame: Size) -> Bool {
-  log.is_real_row(@row, frame) and log.roster.are_leaving(@leaving, frame)
+  not @is_after_win and log.is_real_row(@row, frame) and log.roster.are_leaving(@leaving, frame)
 }
 
-// Says that a frame was played with all that's known of it, and guesses only the rest.
+// Says that a frame was played with all that's known of it, and guesses only the rest. No input
+// or drop matters after a winning goal.
 spec fn Played.is_best(self, log: InputLog, frame: Size, previous: Played) -> Bool {
-  log.is_best_row(@row, frame, previous.row) and log.roster.are_leaving(@leaving, frame)
+  @is_after_win
+    or (log.is_best_row(@row, frame, previous.row) and log.roster.are_leaving(@leaving, frame))
 }
 
 // Returns what the history's item at this position was played from.
@@ -320,7 +402,9 @@ spec fn Session.is_described_by(self, update: Update) -> Bool {
   update.world == before(@confirmed, @history, @history.size).world
     and update.frames_played == @checksums.size + @history.size
     and update.frames_confirmed == @checksums.size
-    and update.frames_confirmed == min(update.frames_played, @log.frames_complete)
+    and (@is_over() or update.frames_confirmed == min(update.frames_played, @log.frames_complete))
+    and (update.outcome is not none) == @is_over()
+    and (if update.outcome is some(outcome) { outcome.last_frame == @checksums.size - 1 })
     and update.checksum == if @checksums.is_empty() { none } else { @checksum(@checksums.size - 1) }
 }
 
@@ -334,7 +418,9 @@ spec fn Session.shows(self, frame: Int, effect: Effect) -> Bool {
 }
 
 spec fn happens_at(history: [Played], at: Int, effect: Effect) -> Bool {
-  history.get(at) is some(played) and played.world.latest.includes(effect)
+  history.get(at) is some(played)
+    and not played.is_after_win
+    and played.world.latest.includes(effect)
 }
 
 // Says that the events are exactly what changed since `earlier`, with none repeated.

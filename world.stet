@@ -25,6 +25,22 @@ pub type Countdown = Int where 0 <= it <= celebration_frames
 
 pub data Score { left: Size = 0, right: Size = 0 }
 
+// How many goals win a match.
+pub type WinningScore = Int where 1 <= it <= 99
+
+// Returns the team that has reached the winning score, if the match has one.
+pub fn Score.winner(self, winning_score: WinningScore?) -> Team? {
+  claim (result is not none) == @is_final(winning_score)
+
+  goals = try winning_score
+  if @left >= goals { :left } else if @right >= goals { :right } else { none }
+}
+
+// Claims use this and the code uses `winner`, so that one slip can't change both.
+pub spec fn Score.is_final(self, winning_score: WinningScore?) -> Bool {
+  winning_score is some(goals) and max(@left, @right) >= goals
+}
+
 // Something to play a sound for, or to draw. A goal holds the team that gets the point.
 pub type Effect = kick(Seat) | bounce | goal(Team) | kickoff | departure(Seat)
 

@@ -1,0 +1,122 @@
+// Matches with a winning score, through the calls that a client makes.
+
+import /checksums { Checksum }
+import /inputs { Input }
+import /events { Event }
+import /pitch { Buttons, button_down, button_kick, button_left, button_right, button_up }
+import /rollback { Outcome, Session, Update }
+import /roster { Notice }
+import /world { Effect, Score, Seat, WinningScore }
+
+const charge: Buttons = button_right | button_kick
+const one_nil = Outcome { winner: :left, score: Score { left: 1 }, last_frame: 94 }
+const two_nil = Outcome { winner: :left, score: Score { left: 2 }, last_frame: 249 }
+const goal = Event { frame: 94, effect: :goal(:left), status: :tentative }
+
+// Has a player hold some buttons in the frames from `first` to `last`.
+fn hold(edit session: Session, player: Seat, buttons: Buttons, first: Size, last: Size) {
+  for frame in first..=last { session.add_input(Input { frame, player, buttons }) }
+}
+
+// Player 0 charges at the goal for 300 frames, and player 1 runs out of the way.
+fn open_goal(take session: Session) -> Session {
+  hold(edit session, 0, charge, 0, 299)
+  hold(edit session, 1, button_up, 0, 299)
+  session
+}
+
+fn advances(edit session: Session, ticks: Size) -> List<Update> {
+  var updates = List<Update>()
+  for _ in 0..ticks { updates.push(session.advance()) }
+  updates
+}
+
+fn confirmed(updates: [Update]) -> List<(Int, Effect)> {
+  events = updates.flat_map(update => update.events)
+  events.filter(event => event.status is :confirmed).map(event => (event.frame, event.effect))
+}
+
+fn progress(update: Update) -> (Size, Size) { (update.frames_played, update.frames_confirmed) }
+
+test "the winning goal ends the match, and nothing follows it" {
+  var session = open_goal(Session.with_winning_score(2, 0, 1)), endless = open_goal(Session(2, 0))
+  expect advances(edit session, 94) == advances(edit endless, 94)
+
+  last = session.advance()
+  expect last.events == [goal, Event { ..goal, status: :confirmed }] and last.outcome == one_nil
+  expect last.checksum == Checksum { frame: 94, value: 14975544139407024971 }
+  expect progress(last) == (95, 95) and last.waiting_for.is_empty()
+  expect endless.advance() == Update { ..last, outcome: none }
+
+  still = Update { ..last, events: [] }
+  expect advances(edit session, 300).all(update => update == still) and session.settle() == still
+}
+
+test "play goes on after a goal that doesn't win" {
+  var session = open_goal(Session.with_winning_score(2, 0, 2))
+  updates = advances(edit session, 300)
+  expect confirmed(updates)
+    == [(27, :kick(0)), (94, :goal(:left)), (154, :kickoff), (182, :kick(0)), (249, :goal(:left))]
+  expect updates[248].outcome is none and updates[249].outcome == two_nil
+}
+
+test "a match that nobody has won waits for more inputs" {
+  var session = open_goal(each(Session.with_winning_score(2, 0, 3), Session(2, 0)))
+  last = advances(edit session, 300)[299]
+  expect progress(last) == (300, 300) and last.world.score == Score { left: 2 }
+  expect last.outcome is none and session.advance().waiting_for == [0, 1]
+}
+
+test "a lead of one is enough" {
+  var session = Session.with_winning_score(2, 0, 2)
+  for (first, last) in [(0, 154), (310, 499)] {
+    hold(edit session, 0, charge, first, last)
+    hold(edit session, 1, button_up, first, last)
+  }
+
+  hold(edit session, 0, button_up, 155, 309)
+  hold(edit session, 1, button_left | button_kick, 155, 309)
+  updates = advances(edit session, 500)
+  expect confirmed(updates).filter(((_, effect)) => effect is :goal(_))
+    == [(94, :goal(:left)), (249, :goal(:right)), (404, :goal(:left))]
+  expect updates[499].outcome
+    == Outcome { winner: :left, score: Score { left: 2, right: 1 }, last_frame: 404 }
+}
+
+test "an own goal can win" {
+  var session = Session.with_winning_score(2, 0, 1)
+  hold(edit session, 1, button_up, 0, 299)
+  hold(edit session, 0, button_up, 0, 19)
+  hold(edit session, 0, button_right, 20, 89)
+  hold(edit session, 0, button_down, 90, 109)
+  hold(edit session, 0, 0, 110, 129)
+  hold(edit session, 0, button_left | button_kick, 130, 299)
+  updates = advances(edit session, 300)
+  expect confirmed(updates).filter(((_, effect)) => effect is :kick(_)) == [(160, :kick(0))]
+  expect updates[299].outcome
+    == Outcome { winner: :right, score: Score { right: 1 }, last_frame: 227 }
+}
+
+test "a team that's empty hasn't lost yet" {
+  var session = Session.with_winning_score(3, 0, 2)
+  _ = session.give_notice(0, 1)
+  session.add_notice(Notice { giver: 2, leaver: 1, frame: 0 })
+  hold(edit session, 0, charge, 0, 299)
+  hold(edit session, 2, 0, 0, 299)
+  expect advances(edit session, 249).all(update => update.outcome is none)
+  expect session.advance().outcome == two_nil
+}
+
+test "a winning score is from 1 to 99" {
+  goals = each(0, 1, 99, 100)
+  expect (WinningScore.of(goals) is not none) == (goals is 1 | 99)
+}
+
+test "inputs are still accepted or refused once the match is over" {
+  var session = open_goal(Session.with_winning_score(2, 0, 1))
+  before = advances(edit session, 96)[95]
+  hold(edit session, 1, button_left, 300, 300)
+  expect session.input(300, 1) == Input { frame: 300, player: 1, buttons: button_left }
+  expect hold(edit session, 1, button_left, 200, 200) fails :conflict
+  expect session.advance() == before
+}
