@@ -120,3 +120,102 @@ test "inputs are still accepted or refused once the match is over" {
   expect hold(edit session, 1, button_left, 200, 200) fails :conflict
   expect session.advance() == before
 }
+
+// Player 0 charges at the goal, and player 1 is guessed to be running out of the way.
+fn guessed_goal(take session: Session) -> Session {
+  hold(edit session, 0, charge, 0, 299)
+  hold(edit session, 1, button_up, 0, 0)
+  session
+}
+
+test "a winning goal that's a guess stills the world, but not the clock, and gives no result" {
+  var session = guessed_goal(Session.with_winning_score(2, 299, 1))
+  updates = advances(edit session, 300)
+  expect updates[94].events == [goal] and updates[94].outcome is none
+  for frame in 95..300 {
+    expect updates[frame] == Update { ..updates[94], events: [], frames_played: frame + 1 }
+  }
+
+  expect session.advance().waiting_for == [1]
+}
+
+test "the result comes with the winning goal's confirmation, and needs no later input" {
+  played = each(95, 96, 300)
+  var session = guessed_goal(Session.with_winning_score(2, 299, 1))
+  guessed = advances(edit session, played)[94]
+  hold(edit session, 1, button_up, 0, 93)
+  expect session.settle().outcome is none
+
+  hold(edit session, 1, button_up, 94, each(94, 299))
+  last = if each(true, false) { session.advance() } else { session.settle() }
+  expect last.events == [Event { ..goal, status: :confirmed }] and last.outcome == one_nil
+  expect last.checksum == Checksum { frame: 94, value: 14975544139407024971 }
+  expect last.world == guessed.world and session.confirmed_world() == guessed.world
+  expect progress(last) == (played, 95) and last.waiting_for.is_empty()
+  expect session.advance() == Update { ..last, events: [] }
+}
+
+test "a winning goal that was really blocked leaves no trace" {
+  var session = guessed_goal(Session.with_winning_score(2, 200, 1))
+  var endless = guessed_goal(Session(2, 200))
+  expect advances(edit session, 120)[119].world != advances(edit endless, 120)[119].world
+
+  hold(edit session, 1, 0, 1, 119)
+  hold(edit endless, 1, 0, 1, 119)
+  update = session.advance()
+  expect update.events.has(Event { ..goal, status: :canceled }) and update == endless.advance()
+}
+
+test "a replay can find a winning goal that was missed, and cancels what followed it" {
+  var session = guessed_goal(Session.with_winning_score(2, 200, 1))
+  hold(edit session, 1, 0, 1, 1)
+  _ = advances(edit session, 120)
+
+  // Player 1 was guessed to have stopped in the ball's way, but only paused.
+  hold(edit session, 1, button_up, 2, 299)
+  last = session.advance()
+  expect last.events.has(Event { frame: 98, effect: :bounce, status: :canceled })
+  expect confirmed([last]) == [(27, :kick(0)), (94, :goal(:left))]
+  expect last.outcome == one_nil and progress(last) == (120, 95)
+}
+
+// Returns a first to 1 that has played 120 frames, and has player 2's inputs for `heard` of them.
+fn having_heard(heard: Size) -> Session {
+  var session = open_goal(Session.with_winning_score(3, 200, 1))
+  hold(edit session, 2, 0, 0, heard - 1)
+  _ = advances(edit session, 120)
+  session
+}
+
+test "a notice holds back the result until it's agreed" {
+  var session = having_heard(94)
+  _ = session.give_notice(0, 2)
+  hold(edit session, 2, 0, 94, 119)
+  expect session.settle().outcome is none
+
+  frame = each(94, 95)
+  session.add_notice(Notice { giver: 1, leaver: 2, frame })
+  last = session.settle()
+  expect last.outcome == one_nil and last.world.gone[2] == (frame == 94)
+}
+
+test "inputs and drops for frames after the last one change no update" {
+  var session = having_heard(94)
+  hold(edit session, 2, 0, 94, 94)
+  before = Update { ..session.advance(), events: [] }
+  expect before.outcome == one_nil and progress(before) == (120, 95)
+
+  expect session.give_notice(0, 2).frame == 95
+  hold(edit session, 2, button_left, 95, 119)
+  expect session.advance() == before
+
+  session.add_notice(Notice { giver: 1, leaver: 2, frame: 90 })
+  expect session.drop_frame(2) == 95 and session.advance() == before
+}
+
+test "a drop in the last frame comes too late once the match is over" {
+  var session = having_heard(95)
+  session.add_notice(Notice { giver: 0, leaver: 2, frame: 94 })
+  expect session.add_notice(Notice { giver: 1, leaver: 2, frame: 94 }) fails :too_late(_)
+  expect session.settle().outcome == one_nil
+}
