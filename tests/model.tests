@@ -6,9 +6,9 @@ import /checksums { Checksum }
 import /events { Event }
 import /inputs { Input }
 import /pitch { Buttons, button_down, button_kick, button_left, button_right, button_up }
-import /rollback { Session, Update }
+import /rollback { Outcome, Session, Update }
 import /roster { Notice }
-import /world { Effect, PlayerCount, Row, Seat, World }
+import /world { Effect, PlayerCount, Row, Seat, WinningScore, World }
 
 const match_frames = 240
 const seats: List<Seat> = [0, 1, 2, 3]
@@ -16,15 +16,22 @@ const seats: List<Seat> = [0, 1, 2, 3]
 type Model {
   player_count: PlayerCount,
   limit: Size,
+  winning_score: WinningScore?,
   known: List<[Buttons?; 4]> = List.filled(match_frames + 1, [none; 4]),
   heard: Set<Notice> = Set(),
   drops: [Size?; 4] = [none; 4],
   // This client's own notice, until it's agreed.
   pending: Notice? = none,
   played: Size = 0,
+  outcome: Outcome? = none,
   // What a caller who obeyed the events would have started, and kept.
   started: Set<(Int, Effect)> = Set(),
   kept: Set<(Int, Effect)> = Set(),
+}
+
+fn Model.new_session(self) -> Session {
+  goals = @winning_score else return Session(@player_count, @limit)
+  Session.with_winning_score(@player_count, @limit, goals)
 }
 
 fn Model.is_out(self, frame: Size, seat: Seat) -> Bool {
@@ -72,17 +79,12 @@ fn effects_between(before: World, after: World) -> List<Effect> {
   effects
 }
 
-fn Model.check(edit self, update: Update, was_advance: Bool) {
-  var gap = 0
-  while @absent(gap).is_empty() and @pending?.frame != gap { gap += 1 }
-  must_wait = was_advance and @played + 1 - gap > @limit
-  if was_advance and not must_wait { @played += 1 }
-  late = seats.filter(seat => @absent(gap).has(seat) or @pending?.leaver == seat)
-  expect update.waiting_for == if must_wait { late } else { [] }
-  expect update.frames_played == @played and update.frames_confirmed == min(gap, @played)
+// What comes of playing the frames so far, or those up to a winning goal.
+data Replay { world: World, effects: List<(Int, Effect)>, win: Outcome? = none }
 
+fn Model.replay(self) -> Replay {
   var now = World { player_count: @player_count }, held: Row = [0; 4]
-  var certain = Set<(Int, Effect)>(), guessed = Set<(Int, Effect)>()
+  var effects = List<(Int, Effect)>()
   for frame in 0..@played {
     for seat in 0..4 {
       held[seat] = if @is_out(frame, seat) { 0 } else { @known[frame][seat] else held[seat] }
@@ -94,15 +96,39 @@ fn Model.check(edit self, update: Update, was_advance: Bool) {
       @drops[2] == frame,
       @drops[3] == frame,
     ])
-    for effect in effects_between(now, next) {
-      if frame < gap { certain.add((frame, effect)) } else { guessed.add((frame, effect)) }
-    }
-
+    for effect in effects_between(now, next) { effects.push((frame, effect)) }
     now = next
+    if now.latest.goal is some(winner)
+        and (if winner is :left { now.score.left } else { now.score.right }) == @winning_score {
+      return Replay {
+        world: now,
+        effects,
+        win: Outcome { winner, score: now.score, last_frame: frame },
+      }
+    }
   }
 
+  Replay { world: now, effects }
+}
+
+fn Model.check(edit self, update: Update, was_advance: Bool) {
+  var gap = 0
+  while @absent(gap).is_empty() and @pending?.frame != gap { gap += 1 }
+  is_over = @winning_score is not none and @replay().win is some(win) and win.last_frame < gap
+  must_wait = was_advance and not is_over and @played + 1 - gap > @limit
+  if was_advance and not is_over and not must_wait { @played += 1 }
+  late = seats.filter(seat => @absent(gap).has(seat) or @pending?.leaver == seat)
+  expect update.waiting_for == if must_wait { late } else { [] }
+
+  replay = @replay()
+  if replay.win is some(end) and end.last_frame < gap { @outcome = end }
+  expect update.world == replay.world and update.outcome == @outcome
+  expect update.frames_played == @played
+  expect update.frames_confirmed == min(gap, @outcome.map(end => end.last_frame + 1) else @played)
+
   for event in update.events { @obey(event) }
-  expect update.world == now and @started == guessed and @kept == certain
+  expect @started == Set.of(replay.effects.filter(((frame, _)) => frame >= gap))
+  expect @kept == Set.of(replay.effects.filter(((frame, _)) => frame < gap))
 }
 
 // Returns the inputs of a match in which one player at a time chases the ball, and the others
@@ -153,9 +179,10 @@ fn play_out(
   player_count: PlayerCount,
   limit: Size,
   edit seen: List<Event>,
+  winning_score: WinningScore? = none,
 ) -> Session {
-  var session = Session(player_count, limit), model = Model { player_count, limit }, tick = 0
-  while not due.is_empty() or model.played < match_frames {
+  var model = Model { player_count, limit, winning_score }, session = model.new_session(), tick = 0
+  while not due.is_empty() or (model.played < match_frames and model.outcome is none) {
     while due.last() is some((at, input)) and at <= tick {
       session.add_input(input)
       model.known[input.frame][input.player] = input.buttons
@@ -197,6 +224,26 @@ test "clients agree with the model and each other, whatever order their inputs a
   expect seen.any(event => event.effect is :goal(_) and event.status is :confirmed)
   expect seen.any(event => event.effect is :goal(_) and event.status is :canceled)
   expect seen.any(event => event.effect is :kickoff) and seen.any(event => event.effect is :bounce)
+}
+
+test "clients end a match as the model does, and until then agree with one that has no end" {
+  set_time_limit(120s)
+  var seen = List<Event>(), wins = 0
+  for seed in 0..12 {
+    var rng = random.new(seed), ignored = List<Event>()
+    player_count = 2 + seed % 3
+    inputs = lively_match(edit rng, player_count)
+    endless = play_out(arrivals(edit rng, inputs, 1), player_count, 0, edit ignored)
+    for (spread, limit) in [(1, 0), (4, 1), (20, 8), (120, 60), (600, 1_000)] {
+      var session = play_out(arrivals(edit rng, inputs, spread), player_count, limit, edit seen, 1)
+      last = session.settle()
+      expect endless.compare(last.checksum else panic("it's confirmed")) == :agrees
+      if last.outcome is not none { wins += 1 }
+    }
+  }
+
+  expect wins >= 10
+  expect seen.any(event => event.effect is :goal(_) and event.status is :canceled)
 }
 
 // The client of a player who stays, and what's on its way to it.
@@ -245,6 +292,12 @@ fn Stayer.tick(edit self, tick: Int, edit seen: List<Event>) {
   seen += update.events
 }
 
+// A match that's won goes on taking notices, until its leavers have been dropped.
+fn Stayer.has_finished(self, leavers: [Seat]) -> Bool {
+  @checksums.size == match_frames
+    or (@model.outcome is not none and leavers.all(leaver => @model.drops[leaver] is not none))
+}
+
 fn send(edit rng: random.Rng, notice: Notice, tick: Int, edit stayers: List<Stayer>) {
   for edit stayer in stayers {
     for _ in 0..=rng.below(2) { stayer.notices.push((tick + 1 + rng.below(60), notice)) }
@@ -258,6 +311,7 @@ fn play_with_drops(
   player_count: PlayerCount,
   leavers: [Seat],
   edit seen: List<Event>,
+  winning_score: WinningScore? = none,
 ) -> List<Stayer> {
   inputs = lively_match(edit rng, player_count)
   quits_at = [20 + rng.below(150), 20 + rng.below(150)]
@@ -268,10 +322,11 @@ fn play_with_drops(
     sent = inputs.filter(
       input => not (leavers.find(input.player) is some(turn) and input.frame >= heard_to[turn])
     )
+    model = Model { player_count, limit, winning_score }
     stayers.push(Stayer {
       seat,
-      session: Session(player_count, limit),
-      model: Model { player_count, limit },
+      session: model.new_session(),
+      model,
       inputs: arrivals(edit rng, sent, 40),
     })
   }
@@ -315,7 +370,7 @@ fn play_with_drops(
       stayers[at].tick(tick, edit seen)
     }
 
-    if stayers.all(stayer => stayer.checksums.size == match_frames) { return stayers }
+    if stayers.all(stayer => stayer.has_finished(leavers)) { return stayers }
   }
 
   panic("the match is stuck")
@@ -344,4 +399,25 @@ test "those who stay agree with the model and each other, whatever order notices
   // A drop is agreed before it's played, so only other effects are canceled.
   expect seen.any(event => event.status is :canceled)
   expect not seen.any(event => event.effect is :departure(_) and event.status is :canceled)
+}
+
+test "those who stay get the same result, whether a drop comes before the winning goal or after" {
+  set_time_limit(120s)
+  var seen = List<Event>(), gone_at_the_end = Set<Int>()
+  for seed in 0..30 {
+    var rng = random.new(seed)
+    (player_count, leaving) = [(3, 1), (4, 1), (4, 2)][seed % 3]
+    var order = copy seats[..player_count]
+    rng.shuffle(edit order)
+    stayers = play_with_drops(edit rng, player_count, order[..leaving], edit seen, 1)
+    for stayer in stayers {
+      expect stayer.model.outcome == stayers[0].model.outcome
+      expect stayer.checksums == stayers[0].checksums
+      if stayer.model.outcome is not none {
+        gone_at_the_end.add(stayer.session.confirmed_world().gone.count(gone => gone))
+      }
+    }
+  }
+
+  expect gone_at_the_end.has(0) and gone_at_the_end.has(1)
 }
