@@ -95,7 +95,22 @@ pub struct Client {
 
 impl Client {
     pub fn new(seat: usize, players: usize, history_limit: usize) -> Result<Client> {
-        let mut session = Session::new(players as i64, history_limit)?;
+        Client::start(seat, players, Session::new(players as i64, history_limit)?)
+    }
+
+    /// Joins a match that ends when a team reaches `winning_score`, which everyone has to agree on.
+    /// Its result is then in `latest.outcome`.
+    pub fn with_winning_score(
+        seat: usize,
+        players: usize,
+        history_limit: usize,
+        winning_score: i64,
+    ) -> Result<Client> {
+        let session = Session::with_winning_score(players as i64, history_limit, winning_score)?;
+        Client::start(seat, players, session)
+    }
+
+    fn start(seat: usize, players: usize, mut session: Session) -> Result<Client> {
         Ok(Client {
             seat,
             latest: session.settle()?,
@@ -114,7 +129,7 @@ impl Client {
     /// Plays a frame with the buttons that are held now, unless the world has to wait. A kick
     /// that a wait leaves unused goes into the next frame that we give buttons for.
     pub fn tick(&mut self, buttons: u8) -> Result<()> {
-        if self.is_dropped() {
+        if self.is_dropped() || self.latest.outcome.is_some() {
             return self.settle();
         }
         self.watch_for_a_leaver()?;
@@ -138,7 +153,7 @@ impl Client {
         self.compare_checksums()
     }
 
-    /// Takes the place of `tick` after the last frame, until `has_finished`.
+    /// Takes the place of `tick` once the agreed length has been played, until `has_finished`.
     pub fn settle(&mut self) -> Result<()> {
         if self.is_dropped() {
             self.stand_down();
@@ -150,10 +165,13 @@ impl Client {
         self.compare_checksums()
     }
 
-    /// Says whether a match of this length has been compared to its end with every friend who
-    /// stays. Only then is `disagrees_with` complete. Keep sending for a while, so that they can
-    /// finish too. It's also true if we've been dropped.
-    pub fn has_finished(&self, frames: usize) -> bool {
+    /// Says whether a match of this length has been compared to its end, or to its winning goal,
+    /// with every friend who stays. Only then is `disagrees_with` complete. Keep sending for a
+    /// while, so that they can finish too. It's also true if we've been dropped.
+    pub fn has_finished(&self, length: usize) -> bool {
+        let frames = self
+            .last_frame()
+            .map_or(length, |last| length.min(last + 1));
         self.is_dropped()
             || self
                 .staying()
@@ -166,7 +184,7 @@ impl Client {
     }
 
     /// Says whether we've heard that the others dropped us. There's no way back, and whatever we
-    /// confirmed from our `drop_frame` on is void.
+    /// confirmed from our `drop_frame` on is void. A result that came of it is taken away.
     pub fn is_dropped(&self) -> bool {
         self.drop_frame(self.seat).is_some()
     }
@@ -242,6 +260,11 @@ impl Client {
         news.and(passed_on)
     }
 
+    /// Returns the frame of the winning goal, once that's confirmed.
+    fn last_frame(&self) -> Option<usize> {
+        self.latest.outcome.map(|outcome| outcome.last_frame)
+    }
+
     /// Returns the friends who haven't been dropped, with their seats.
     fn staying(&self) -> impl Iterator<Item = (usize, &Friend)> {
         let friends = self.friends.iter().enumerate();
@@ -295,6 +318,7 @@ impl Client {
             // We went on hearing the others, and confirmed frames that they play without us.
             Err(Failed(BadNotice::TooLate(drop))) if drop.player == self.seat as i64 => {
                 self.friends[self.seat].drop_frame = Some(drop.frame);
+                self.latest.outcome = None;
                 return Ok(());
             }
             added => added?,

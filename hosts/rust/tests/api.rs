@@ -18,6 +18,14 @@ fn a_match_has_two_to_four_players() {
 }
 
 #[test]
+fn a_winning_score_is_from_1_to_99() {
+    for goals in [i64::MIN, -1, 0, 1, 5, 99, 100, 257, i64::MAX] {
+        let session = Session::with_winning_score(2, 8, goals);
+        assert_eq!(session.is_ok(), (1..=99).contains(&goals));
+    }
+}
+
+#[test]
 fn a_bad_input_is_refused_and_the_match_goes_on() {
     let mut session = Session::new(2, 8).unwrap();
     session.add_input(&input(0, 0, BUTTON_RIGHT)).unwrap();
@@ -190,4 +198,45 @@ fn an_hour_of_a_leavers_inputs_is_kept_and_has_no_effect() {
 
     // This was recorded from a run. If it changes, new builds can't drop a player with old ones.
     assert_eq!(update.checksum.unwrap().value, 13852174473328179914);
+}
+
+#[test]
+fn a_first_to_99_ends_at_the_99th_goal_after_a_minute_of_guesses() {
+    const MINUTE: usize = 60 * 60;
+    // The first goal is in frame 94, and there's another every 155 frames.
+    const LAST_FRAME: usize = 94 + 98 * 155;
+    let held = |frame, player| {
+        input(
+            frame,
+            player,
+            [BUTTON_RIGHT | BUTTON_KICK, BUTTON_UP][player as usize],
+        )
+    };
+
+    let mut session = Session::with_winning_score(2, MINUTE, 99).unwrap();
+    let mut endless = Session::new(2, 0).unwrap();
+    for frame in 0..LAST_FRAME + MINUTE {
+        session.add_input(&held(frame, 0)).unwrap();
+        if frame < LAST_FRAME {
+            session.add_input(&held(frame, 1)).unwrap();
+        }
+        let update = session.advance().unwrap();
+        assert!(update.outcome.is_none() && update.world.score.left <= 99);
+
+        for player in 0..2 {
+            endless.add_input(&held(frame, player)).unwrap();
+        }
+        endless.advance().unwrap();
+    }
+    assert_eq!(session.advance().unwrap().waiting_for, [1]);
+
+    session.add_input(&held(LAST_FRAME, 1)).unwrap();
+    let update = session.advance().unwrap();
+    let expected = Outcome {
+        winner: Team::Left,
+        score: Score { left: 99, right: 0 },
+        last_frame: LAST_FRAME,
+    };
+    assert_eq!(update.outcome, Some(expected));
+    assert_eq!(update.checksum, endless.checksum(LAST_FRAME).unwrap());
 }
