@@ -294,12 +294,13 @@ export fn Session.checksum(self, frame: Size) -> Checksum? {
   Checksum { frame, value: try @checksums.get(frame) }
 }
 
-// Compares a friend's checksum with this client's for the same frame.
+// Compares a friend's checksum with this client's for the same frame. One for a frame after the
+// match's last disagrees, since their match has gone on.
 export fn Session.compare(self, theirs: Checksum) -> Verdict {
-  claim (result is :too_soon) == (theirs.frame >= @checksums.size)
+  claim (result is :too_soon) == (theirs.frame >= @checksums.size and not @is_over())
   claim (result is :agrees) == (@checksums.get(theirs.frame) == theirs.value)
 
-  ours = @checksum(theirs.frame) else return :too_soon
+  ours = @checksum(theirs.frame) else return if @outcome() is none { :too_soon } else { :disagrees }
   if ours == theirs { :agrees } else { :disagrees }
 }
 

@@ -219,3 +219,15 @@ test "a drop in the last frame comes too late once the match is over" {
   expect session.add_notice(Notice { giver: 1, leaver: 2, frame: 94 }) fails :too_late(_)
   expect session.settle().outcome == one_nil
 }
+
+test "a checksum from past the last frame disagrees, once the match is over" {
+  var session = open_goal(Session.with_winning_score(2, 0, 1)), endless = open_goal(Session(2, 0))
+  _ = advances(edit endless, 96)
+  last = endless.checksum(94) else panic("it's confirmed")
+  later = endless.checksum(95) else panic("it's confirmed")
+  _ = advances(edit session, 94)
+  expect session.compare(last) == :too_soon and session.compare(later) == :too_soon
+
+  _ = session.advance()
+  expect session.compare(last) == :agrees and session.compare(later) == :disagrees
+}

@@ -30,7 +30,7 @@ pub struct Packet {
     pub passed_on: Vec<Input>,
 }
 
-/// What a client tells the others so that they can drop a player.
+/// What a client tells the others so that they can drop a player, or stop waiting for one.
 #[derive(Clone, Default)]
 pub struct News {
     /// The sender's tick, so that news that was overtaken can be told from the latest.
@@ -41,6 +41,8 @@ pub struct News {
     pub first_missing: [usize; MAX_PLAYERS as usize],
     /// Every notice that the sender has, in the order that it took them.
     pub notices: Vec<Notice>,
+    /// The frame of the winning goal, if the sender has confirmed one.
+    pub last_frame: Option<usize>,
 }
 
 impl News {
@@ -55,6 +57,7 @@ impl News {
             .chain(self.silent.map(usize::from))
             .chain(self.first_missing)
             .chain(notices)
+            .chain(self.last_frame)
             .flat_map(|number| (number as u64).to_le_bytes())
             .fold(0xcbf29ce484222325, |hash, byte| {
                 (hash ^ u64::from(byte)).wrapping_mul(0x100000001b3)
@@ -86,6 +89,8 @@ pub struct Client {
     friends: Vec<Friend>,
     ticks: usize,
     notices: Vec<Notice>,
+    /// A frame in which a friend's match ended and ours didn't. They'll give no more inputs.
+    cut_short_at: Option<usize>,
     pub latest: Update,
     /// Stands in for the sounds that have been started, and may have to be stopped.
     pub tentative: BTreeSet<(usize, Effect)>,
@@ -120,6 +125,7 @@ impl Client {
             friends: vec![Friend::default(); players],
             ticks: 0,
             notices: Vec::new(),
+            cut_short_at: None,
             tentative: BTreeSet::new(),
             confirmed: Vec::new(),
             disagrees_with: BTreeSet::new(),
@@ -150,6 +156,7 @@ impl Client {
         }
         self.latest = self.session.advance()?;
         self.play_effects();
+        self.compare_endings();
         self.compare_checksums()
     }
 
@@ -162,6 +169,7 @@ impl Client {
         self.watch_for_a_leaver()?;
         self.latest = self.session.settle()?;
         self.play_effects();
+        self.compare_endings();
         self.compare_checksums()
     }
 
@@ -169,9 +177,8 @@ impl Client {
     /// with every friend who stays. Only then is `disagrees_with` complete. Keep sending for a
     /// while, so that they can finish too. It's also true if we've been dropped.
     pub fn has_finished(&self, length: usize) -> bool {
-        let frames = self
-            .last_frame()
-            .map_or(length, |last| length.min(last + 1));
+        let ends = [self.last_frame(), self.cut_short_at].into_iter().flatten();
+        let frames = ends.fold(length, |frames, last| frames.min(last + 1));
         self.is_dropped()
             || self
                 .staying()
@@ -334,6 +341,7 @@ impl Client {
         let mut news = News {
             tick: self.ticks,
             notices: self.notices.clone(),
+            last_frame: self.last_frame(),
             ..News::default()
         };
         for (seat, _) in self.staying() {
@@ -410,6 +418,20 @@ impl Client {
                     assert!(self.tentative.remove(&sound));
                     self.confirmed.push(sound);
                 }
+            }
+        }
+    }
+
+    /// Spots a friend whose match ended in a frame that we've confirmed, when ours didn't.
+    fn compare_endings(&mut self) {
+        let ours = self.last_frame();
+        for (seat, friend) in self.friends.iter().enumerate() {
+            let (Some(last), None) = (friend.news.last_frame, friend.drop_frame) else {
+                continue;
+            };
+            if last < self.latest.frames_confirmed && ours != Some(last) {
+                self.disagrees_with.insert(seat);
+                self.cut_short_at = Some(self.cut_short_at.map_or(last, |at| at.min(last)));
             }
         }
     }

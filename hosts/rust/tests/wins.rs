@@ -158,3 +158,54 @@ fn a_friend_can_go_unheard_from_any_tick_and_keeps_only_a_result_that_stands() {
     }
     assert!(kept > 0 && taken_away > 0);
 }
+
+#[test]
+fn friends_whose_games_end_in_different_frames_all_finish_and_are_told() {
+    let lineups: [&[usize]; 4] = [&[0; 2], &[12; 2], &[12; 3], &[0, 1, 100]];
+    for limits in lineups {
+        // Player 1 takes player 0 to have started this many frames late, or never.
+        for (seed, delay) in (0..).zip([1, 3, 20, 3_600]) {
+            let mut game = first_to(1, limits, 3_600, seed);
+            let damage = |to, packet: &mut Packet| {
+                for input in &mut packet.inputs {
+                    if to == 1 && input.player == 0 && input.frame < delay {
+                        input.buttons = 0;
+                    }
+                }
+            };
+            finish(&mut game, |game| charge(game, 3_600, damage));
+
+            for (seat, client) in game.clients.iter().enumerate() {
+                let others = (0..limits.len()).filter(|&friend| (friend == 1) != (seat == 1));
+                assert_eq!(client.disagrees_with, others.collect());
+                assert_eq!(client.latest.outcome == Some(ONE_NIL), seat != 1);
+            }
+        }
+    }
+}
+
+#[test]
+fn a_friend_who_was_given_a_higher_winning_score_finishes_and_is_told() {
+    for limit in [0, 12] {
+        let mut game = first_to(1, &[limit; 2], 3_600, 1);
+        game.clients[1] = Client::with_winning_score(1, 2, limit, 2).unwrap();
+        finish(&mut game, |game| charge(game, 3_600, |_, _| {}));
+        assert_eq!(game.clients[1].latest.outcome, None);
+        assert_eq!(game.clients[1].disagrees_with, [0].into());
+    }
+}
+
+#[test]
+fn damage_cannot_end_a_match_early() {
+    let mut game = first_to(1, &[12; 2], 3_600, 1);
+    for _ in 0..60 {
+        charge(&mut game, 3_600, |_, packet| {
+            packet.news.last_frame = Some(0)
+        });
+        assert!(!game.clients[0].has_finished(3_600));
+    }
+    finish(&mut game, |game| charge(game, 3_600, |_, _| {}));
+    for client in &game.clients {
+        assert!(client.latest.outcome == Some(ONE_NIL) && client.disagrees_with.is_empty());
+    }
+}
