@@ -14,6 +14,8 @@ spec fn is_change(event: Event, first: Int, earlier: [Played], history: [Played]
 
 // Plays the frame after this one.
 fn Played.next(self, row: Row, leaving: Seats, winning_score: WinningScore?) -> Played {
+  claim if @world.keeps_to(winning_score) { result.world.keeps_to(winning_score) }
+
   if @world.score.winner(winning_score) is not none {
     return Played { row: no_buttons, world: @world, is_after_win: true }
   }
@@ -29,6 +31,10 @@ fn Played.happenings(self) -> Happenings {
 fn Session.replay(edit self, edit events: List<Event>) -> Size {
   proved require events.is_empty()
   claim (old self).must_replay(result)
+  claim if @is_over() {
+    result == 0 and events.is_empty() and @history == old @history
+  }
+
   claim can_add_changes(events, @frames_played())
   claim @is_up_to_date() and @history.size == old @history.size
   claim every event: Event {
@@ -38,8 +44,14 @@ fn Session.replay(edit self, edit events: List<Event>) -> Size {
   }
 
   first = @frames_confirmed()
+  proof win_stands(self, 0, @history.size)
   var previous = @confirmed, count = 0
   for at in 0..@history.size {
+    invariant if (old self).is_over() {
+      count == 0 and events.is_empty() and @history == old @history
+    }
+
+    invariant every played in @history { played.world.keeps_to(@winning_score) }
     invariant previous == before(@confirmed, @history, at)
     invariant count > 0 or previous == before(@confirmed, old @history, at)
     invariant every i in 0..at - count { (old self).is_right_at(i) }
@@ -103,6 +115,9 @@ fn Session.confirm(edit self, edit events: List<Event>) {
   claim @is_up_to_date() and @frames_played() == (old self).frames_played()
   claim @is_over() or @checksums.size == min(@frames_played(), @log.frames_complete)
   claim (old @past).is_prefix_of(@past)
+  claim @confirmed == before(old @confirmed, old @history, @checksums.size - old @checksums.size)
+  claim @is_over() == (old self).is_decided()
+  claim if (old self).is_over() { identical(self, old self) and events == old events }
   claim every event: Event {
     @shows(event.frame, event.effect) == (old self).shows(event.frame, event.effect)
   }

@@ -83,6 +83,9 @@ pub type Session {
   claim every at, played in @history {
     played.follows(before(@confirmed, @history, at), @winning_score)
   }
+  // No team ever has more than the winning score, even in a guess.
+  claim @confirmed.world.keeps_to(@winning_score)
+  claim every played in @history { played.world.keeps_to(@winning_score) }
   // No call takes back an input, a notice, a drop or a frame, even one that's added later.
   claim every pub method {
     @log.keeps_all_of(old @log)
@@ -215,6 +218,8 @@ export fn Session.advance(edit self) -> Update {
   claim identical(@log, old @log) and @history_limit == old @history_limit
   claim (old @past).is_prefix_of(@past)
   claim (old self).must_replay(result.frames_replayed)
+  claim result.world.keeps_to(@winning_score)
+  claim if (old self).is_over() { identical(self, old self) and result.reports_nothing() }
   claim terminates
 
   // Until the match's last frame has been played, it waits exactly when one more frame would be too
@@ -251,6 +256,7 @@ export fn Session.advance(edit self) -> Update {
 
   @confirm(edit events)
   proof ordered_reports_can_be_obeyed(old self, self, events)
+  proof win_stands(self, 0, @history.size)
   @update(events, frames_replayed, waiting_for)
 }
 
@@ -262,6 +268,8 @@ export fn Session.settle(edit self) -> Update {
   claim identical(@log, old @log) and @history_limit == old @history_limit
   claim (old @past).is_prefix_of(@past)
   claim (old self).must_replay(result.frames_replayed)
+  claim result.world.keeps_to(@winning_score)
+  claim if (old self).is_over() { identical(self, old self) and result.reports_nothing() }
   claim terminates
   claim result.frames_played == (old self).frames_played() and result.waiting_for.is_empty()
 
@@ -269,6 +277,7 @@ export fn Session.settle(edit self) -> Update {
   frames_replayed = @replay(edit events)
   @confirm(edit events)
   proof ordered_reports_can_be_obeyed(old self, self, events)
+  proof win_stands(self, 0, @history.size)
   @update(events, frames_replayed, [])
 }
 
@@ -310,6 +319,19 @@ fn Session.present(self) -> Played { @history.last() else @confirmed }
 
 // Says that a winning goal has been played, and rests on no guess. Call it after a replay.
 fn Session.is_decided(self) -> Bool {
+  claim result == any at in 0..=@frames_certain() {
+    before(@confirmed, @history, at).world.score.is_final(@winning_score)
+  }
+
+  prove every at in 0..=@frames_certain() {
+    if before(@confirmed, @history, at).world.score.is_final(@winning_score) {
+      before(@confirmed, @history, @frames_certain()).world
+        == before(@confirmed, @history, at).world
+    }
+  } by {
+    win_stands(self, at, @frames_certain())
+  }
+
   certain = @history[..@frames_certain()].last() else @confirmed
   certain.world.score.winner(@winning_score) is not none
 }
@@ -320,6 +342,9 @@ fn Session.frames_certain(self) -> Size {
 }
 
 fn Session.outcome(self) -> Outcome? {
+  claim (result is not none) == @is_over()
+  claim if result is some(outcome) { @ended_with(outcome) }
+
   score = @confirmed.world.score
   winner = try score.winner(@winning_score)
   Outcome { winner, score, last_frame: @frames_confirmed() - 1 }
@@ -405,8 +430,30 @@ spec fn Session.is_described_by(self, update: Update) -> Bool {
     and update.frames_confirmed == @checksums.size
     and (@is_over() or update.frames_confirmed == min(update.frames_played, @log.frames_complete))
     and (update.outcome is not none) == @is_over()
-    and (if update.outcome is some(outcome) { outcome.last_frame == @checksums.size - 1 })
+    and (if update.outcome is some(outcome) {
+      @ended_with(outcome) and update.world == @confirmed.world
+    })
     and update.checksum == if @checksums.is_empty() { none } else { @checksum(@checksums.size - 1) }
+}
+
+// Says that the last confirmed frame has the goal that brought the winner to the winning score.
+spec fn Session.ended_with(self, outcome: Outcome) -> Bool {
+  score = @confirmed.world.score
+  (won, lost) = if outcome.winner is :left {
+    (score.left, score.right)
+  } else {
+    (score.right, score.left)
+  }
+
+  outcome.score == score
+    and @winning_score == won
+    and lost < won
+    and outcome.last_frame == @checksums.size - 1
+    and @confirmed.world.latest.includes(:goal(outcome.winner))
+}
+
+spec fn Update.reports_nothing(self) -> Bool {
+  @events.is_empty() and @frames_replayed == 0 and @waiting_for.is_empty()
 }
 
 // Says that an effect is part of the match as it now stands, in a confirmed frame or a later one.
@@ -498,9 +545,25 @@ proof fn ordered_reports_can_be_obeyed(earlier: Session, later: Session, events:
   }
 }
 
+// From a winning goal on, the history holds nothing but that goal's world.
+proof fn win_stands(session: Session, from: Size, to: Size) {
+  spec won = before(session.confirmed, session.history, from).world
+
+  require from <= to <= session.history.size
+  decreases to
+
+  claim if won.score.is_final(session.winning_score) {
+    every at in from..to {
+      session.history[at].is_after_win and session.history[at].world == won
+    }
+  }
+
+  if to > from { win_stands(session, from, to - 1) }
+}
+
 // Two clients that were never given different buttons for the same player and frame, and have the
 // same drops in the frames that they've confirmed, have the same worlds and checksums for those.
-// Nothing is asked of when the inputs came, or of history limits.
+// Nothing is asked of when the inputs came, of history limits or of winning scores.
 pub proof fn clients_agree(a: Session, b: Session, frames: Size) {
   require a.log.is_compatible(b.log)
   require frames <= a.checksums.size and frames <= b.checksums.size
@@ -556,6 +619,22 @@ pub proof fn stayers_agree(a: Session, a_seat: Seat, b: Session, b_seat: Seat, f
   }
 
   clients_agree(a, b, frames)
+}
+
+// If one player who stays has a result, another with the same winning score gets that same result
+// as soon as they've confirmed as many frames, and none before.
+pub proof fn results_agree(a: Session, a_seat: Seat, b: Session, b_seat: Seat) {
+  spec ours = a.log.roster
+  spec theirs = b.log.roster
+
+  require a.log.is_compatible(b.log) and ours.is_compatible(theirs)
+  require ours.is_stayer_to(a_seat, theirs) and theirs.is_stayer_to(b_seat, ours)
+  require a.winning_score == b.winning_score and a.is_over()
+
+  claim b.checksums.size <= a.checksums.size
+  claim b.outcome() == if b.checksums.size == a.checksums.size { a.outcome() } else { none }
+
+  stayers_agree(a, a_seat, b, b_seat, min(a.checksums.size, b.checksums.size))
 }
 
 // From giving its notice until the drop is agreed, a client confirms nothing from that frame on.

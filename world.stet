@@ -166,6 +166,14 @@ pub fn World.step(self, row: Row, leaving: Seats = nobody) -> World {
 
 fn World.is_on_pitch(self, seat: Seat) -> Bool { seat < @player_count and not @gone[seat] }
 
+// Says that no team has more than the winning score, and that one that has it has just scored.
+pub spec fn World.keeps_to(self, winning_score: WinningScore?) -> Bool {
+  if winning_score is some(goals) {
+    (@score.left < goals or (@score.left == goals and @latest.goal == :left))
+      and (@score.right < goals or (@score.right == goals and @latest.goal == :right))
+  }
+}
+
 // Claims use this and the code uses `is_on_pitch`, so that one slip can't change both.
 spec fn World.is_playing(self, seat: Seat) -> Bool { not (@gone[seat] or seat >= @player_count) }
 
