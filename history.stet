@@ -44,6 +44,8 @@ fn Session.replay(edit self, edit events: List<Event>) -> Size {
   }
 
   first = @frames_confirmed()
+
+  // Once the match is over, every frame that's left comes after the win, so none is replayed.
   proof win_stands(self, 0, @history.size)
   var previous = @confirmed, count = 0
   for at in 0..@history.size {

@@ -323,6 +323,7 @@ fn Session.is_decided(self) -> Bool {
     before(@confirmed, @history, at).world.score.is_final(@winning_score)
   }
 
+  // A win shows in every later frame, so it's enough to look at the last one that's certain.
   prove every at in 0..=@frames_certain() {
     if before(@confirmed, @history, at).world.score.is_final(@winning_score) {
       before(@confirmed, @history, @frames_certain()).world
@@ -608,6 +609,7 @@ pub proof fn stayers_agree(a: Session, a_seat: Seat, b: Session, b_seat: Seat, f
         or ours.drops[seat] == theirs.drops[seat])
       and min(ours.drops[seat] else frames, frames) == min(theirs.drops[seat] else frames, frames)
   } by {
+    // A drop that `a` has made is at the same frame for `b`, or still in doubt.
     drop_is_shared(ours, theirs, b_seat, seat)
 
     // The same goes for a drop that only `b` has made.
@@ -615,6 +617,8 @@ pub proof fn stayers_agree(a: Session, a_seat: Seat, b: Session, b_seat: Seat, f
 
     // Whoever hasn't made the drop yet has stopped short of it.
     confirms_nothing_in_doubt(a, seat)
+
+    // That may be either of them.
     confirms_nothing_in_doubt(b, seat)
   }
 
