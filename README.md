@@ -1,6 +1,6 @@
 # Rollback for a Ball Game
 
-A library for Rust that runs a ball game for two to four players on a slow connection. It guesses the inputs that haven't arrived, replays when a guess proves wrong, and says which effects to keep or cancel. If a friend drops out, the others can play on. Your client keeps the sockets, the clock, sound and drawing.
+A library for Rust that runs a ball game for two to four players on a slow connection. It guesses the inputs that haven't arrived, replays when a guess proves wrong, and says which effects to keep or cancel. If a friend drops out, the others can play on, and a match can be played to a winning score. Your client keeps the sockets, the clock, sound and drawing.
 
 ## Build it, and watch a match
 
@@ -40,8 +40,9 @@ fn main() -> Result<(), Box<dyn std::error::Error>> {
 | Call | What it does |
 |-|-|
 | `Session::new(players, history_limit)` | Starts a match that plays at most `history_limit` frames beyond the confirmed ones. At 60 frames a second, 12 hides a delay of 200 ms. |
+| `Session::with_winning_score(players, history_limit, goals)` | The same, for a match that ends when a team has `goals`, from 1 to 99. **All the clients in a match must be given the same winning score,** as with the number of players. |
 | `add_input(&input)` | Records your buttons or a friend's. Any order is fine, and so are repeats. Different buttons for the same player and frame are refused. |
-| `advance()` | Call it once a tick. It mends wrong guesses, and then plays a frame or waits. It returns the present world, the events, the latest checksum, and whom it's waiting for. |
+| `advance()` | Call it once a tick. It mends wrong guesses, and then plays a frame or waits. It returns the present world, the events, the latest checksum, whom it's waiting for, and any result. |
 | `settle()` | The same without a new frame, for a pause or the end of a match. |
 | `frames_played()` | The frame that your next input is for. After a wait it hasn't moved, so don't add another. Save a kick that's tapped meanwhile for the next frame, as the Rust client does. |
 | `first_missing(player)` | The frame that a friend should resend from. |
@@ -54,6 +55,16 @@ fn main() -> Result<(), Box<dyn std::error::Error>> {
 A missing input is guessed to be the same as in the frame before. Each kick, bounce, goal, kickoff and departure is first `Tentative` (start it), and then `Confirmed` (keep it) or `Canceled` (stop it), perhaps in the same update. Its frame and effect identify it. Act on every event, in order. An update gives its tentative and canceled events first, and then its confirmed ones. Each of those two groups goes by frame, and within a frame the order is departures by seat, kickoff, kicks by seat, bounce, the left team's goal, the right team's goal.
 
 A tick's work grows with the number of unconfirmed frames. A session keeps each confirmed frame's buttons and checksum, which is about 3 MB for an hour. It also keeps every input that comes early, however early, so limit what you pass on from a peer that you don't trust. Checksums catch accidents, and not a client that lies.
+
+## First to five
+
+The goal that brings a team to the winning score ends the match, and its frame is the last. Own goals count, and there's no need to lead by two. Nothing else ends a match, even a team with nobody left. Up to and including the last frame, the worlds, effects and checksums are those of a match with no winning score.
+
+The update that confirms that goal has an `outcome`, with the `winner`, the `score` and the `last_frame`, and so does every update after it. From then on the world stays as the goal left it, and `advance` and `settle` play nothing, report no events and wait for nobody. Inputs and notices are accepted or refused as before. `compare` says that a checksum from after the last frame disagrees.
+
+**Go by `outcome`, and not by the world's score.** While the winning goal is only tentative, the world stands still but frames are still counted, so keep giving inputs. If the goal is canceled, those frames are replayed with them. If it stands, they're never confirmed, so `frames_played` can stay above `frames_confirmed` for good.
+
+In the Rust client, use `Client::with_winning_score`, and read `latest.outcome`. `has_finished(length)` is true at the winning goal or the agreed length, whichever comes first, once the last frame's checksum has been compared with that of every friend who stays. If the length runs out first, there's no result. If a friend's match ends where yours doesn't, it finishes there, with that friend in `disagrees_with`. A client that learns that it was dropped in or before the last frame gives up its result.
 
 ## When a friend drops out
 
@@ -80,15 +91,18 @@ The limit is a squeeze. If a wall or another player also touches the ball, from 
 
 ## What's proved
 
-- **Everyone confirms the same frames.** Two sessions with the same number of players, which were never given different buttons for the same player and frame, and have the same drops in the frames that both have confirmed, have the same world and checksum for each frame that both have confirmed. The order of arrival and the history limits make no difference.
+- **Everyone confirms the same frames.** Two sessions with the same number of players, which were never given different buttons for the same player and frame, and have the same drops in the frames that both have confirmed, have the same world and checksum for each frame that both have confirmed. The order of arrival, the history limits and the winning scores make no difference.
 - **A drop is made exactly when it's agreed,** at the highest frame that's named, and never leaves fewer than two players. The first leaver's notices don't count in the second drop. No accepted notice or drop ever changes. A notice is refused only for the reasons that `BadNotice` gives, always for those, and then changes nothing. Which reason is reported is only tested.
 - **Those who stay drop a player at the same frame,** and agree on all that they've both confirmed, even while only one knows of the drop. That supposes that notices arrive as they were given, and that the two dropped the same player first. That they always do is only tested.
 - **Your notice protects what you've confirmed.** It names your first missing frame, and you confirm nothing from there on until it's agreed. So while you stay, no drop comes too late for you, unless a notice was forged in your name.
 - **A player who has gone stays as they were,** and doesn't kick. The ball's move ends where it would without them. They depart in their drop frame, and from then on are played with no buttons.
 - **A goal is confirmed once,** in the update that confirms its frame, and only when everyone's inputs for that frame and all earlier ones are known, apart from a dropped player's from their drop frame on. The same goes for other effects. A frame changes the score only by its goal.
-- **The world waits** exactly when one more frame would outrun its history, and otherwise plays one.
-- **A wrong guess leaves no trace.** Each update's world is what comes of playing from the start with every input and drop that's known, and guessing only the other inputs. `frames_replayed` counts from the first wrong guess.
-- **Your buttons act at once.** A new frame is played with all the buttons that were given for it, whoever else is late, unless their player has been dropped.
+- **No team ever has more than the winning score,** even in a guess.
+- **A result is given exactly when the winning goal has been confirmed.** It has that goal's team, score and frame, and no later frame is confirmed. After that, `advance` and `settle` change nothing, and report no events, replay or wait. A match with no winning score never has a result.
+- **Those who stay get the same result,** once they've confirmed its frame, if they have the same winning score. That supposes what their agreeing on a drop does.
+- **The world waits** exactly when one more frame would outrun its history, and otherwise plays one. It does neither if a winning goal that it has already played is now certain.
+- **A wrong guess leaves no trace.** Each update's world is what comes of playing from the start with every input and drop that's known, and guessing only the other inputs, as far as any winning goal. `frames_replayed` counts from the first wrong guess.
+- **Your buttons act at once.** A new frame is played with all the buttons that were given for it, whoever else is late, unless their player has been dropped or it comes after a winning goal.
 - **Events are exactly what changed.** An effect is reported as tentative when it appears, and canceled when it disappears, once each time. A confirmed one is never canceled.
 - **Events come in the order given above.** If you act on them in that order, you're never told to keep or stop an effect that isn't running, or to start one that is. After each update, the effects left running are just those of the unconfirmed frames.
 - **An accepted input is never lost or changed,** and `input` reads back just those. A refused one changes nothing. No call undoes a confirmed frame, or lowers `frames_played`.
@@ -110,10 +124,10 @@ The proofs are about one build. They use its own code for running, for pushing a
 - **That all who stay drop the same player first.** [roster.tests](roster.tests) draws 3,000 runs in which four clients give notice on anyone, and hear of it in any order.
 - **That new builds can play against old ones,** in a match where nobody is dropped. [tests/compatibility.tests](tests/compatibility.tests) pins the checksums of five-minute matches of two, three and four players, each with goals at both ends, bounces, rebounds and kickoffs, of 50,000 close calls at the posts, the walls and the edge of a player's reach, and of 20,000 more at the edge of a body.
 - **That different games get different checksums,** which a 64-bit hash makes only very likely.
-- **The Rust caller,** including when it gives notice, the inputs that it passes on, the kicks that it saves during a wait, its resending, its recovery from damaged packets and its last comparison of checksums, and the code that carries values to it.
+- **The Rust caller,** including when it gives notice, the inputs that it passes on, the kicks that it saves during a wait, its resending, its recovery from damaged packets, when it finishes and its last comparison of checksums, and the code that carries values to it.
 
-The tests compare sessions with a model that replays the whole match on each call, and the inputs with a plain list. [test/hosts.sh](test/hosts.sh) has Rust clients play whole matches, some with outages and drops, and some with bits flipped in each field of their packets.
+The tests compare sessions with a model that replays the whole match on each call, and the inputs with a plain list. [test/hosts.sh](test/hosts.sh) has Rust clients play whole matches, some with outages, drops and winning scores, and some with bits flipped in each field of their packets.
 
 ## What's checked at run time
 
-A player count, history limit, seat, frame or buttons that's out of range is refused as the call comes in from Rust. The two scores are checked for overflow.
+A player count, history limit, winning score, seat, frame or buttons that's out of range is refused as the call comes in from Rust. The two scores are checked for overflow.
