@@ -47,15 +47,15 @@ fn Session.replay(edit self, edit events: List<Event>) -> Size {
 
   // Once the match is over, every frame that's left comes after the win, so none is replayed.
   proof win_stands(self, 0, @history.size)
-  var previous = @confirmed, count = 0
+  var held = @confirmed.row, count = 0
   for at in 0..@history.size {
     invariant if (old self).is_over() {
       count == 0 and events.is_empty() and @history == old @history
     }
 
     invariant every played in @history { played.world.keeps_to(@winning_score) }
-    invariant previous == before(@confirmed, @history, at)
-    invariant count > 0 or previous == before(@confirmed, old @history, at)
+    invariant held == before(@confirmed, @history, at).row
+    invariant count > 0 or before(@confirmed, @history, at) == before(@confirmed, old @history, at)
     invariant every i in 0..at - count { (old self).is_right_at(i) }
     invariant count == 0 or not (old self).is_right_at(at - count)
     invariant every i in 0..at {
@@ -75,17 +75,18 @@ fn Session.replay(edit self, edit events: List<Event>) -> Size {
     invariant can_add_changes(events, first + at)
 
     frame = first + at
-    row = @log.best_row(frame, previous.row)
+    row = @log.best_row(frame, held)
     leaving = @log.roster.leaving_in(frame)
     differs = row != @history[at].row or leaving != @history[at].leaving
     if count > 0 or (differs and not @history[at].is_after_win) {
+      previous = @history.get(at - 1) else @confirmed
       next = previous.next(row, leaving, @winning_score)
       report_played(edit events, frame, @history[at].happenings(), next.happenings())
       @history[at] = next
       count += 1
     }
 
-    previous = @history[at]
+    held = @history[at].row
   }
 
   count
