@@ -91,15 +91,23 @@ The limit is a squeeze. If a wall or another player also touches the ball, from 
 
 ## What's proved
 
-- **Everyone confirms the same frames.** Two sessions with the same number of players, which were never given different buttons for the same player and frame, and have the same drops in the frames that both have confirmed, have the same world and checksum for each frame that both have confirmed. The order of arrival, the history limits and the winning scores make no difference.
+These are about the library's `Session`. Nothing is proved of the Rust client.
+
+Between friends:
+
+- **Everyone confirms the same frames.** Two sessions that have the same drops in the frames that both have confirmed have the same world and checksum for each of those frames. The order of arrival, the history limits and the winning scores make no difference.
+- **Those who stay drop a player at the same frame,** and agree on all that they've both confirmed, even while only one knows of the drop.
+- **Those who stay get the same result,** once they've confirmed its frame, if they have the same winning score.
+
+Those three suppose that both sessions have the same number of players, and were never given different buttons for the same player and frame. The last two also suppose that no notice was changed or forged on its way, and that both dropped the same player first. It's only tested that those who stay always drop the same player first.
+
+In any one session:
+
 - **A drop is made exactly when it's agreed,** at the highest frame that's named, and never leaves fewer than two players. The first leaver's notices don't count in the second drop. No accepted notice or drop ever changes. A notice is refused only for the reasons that `BadNotice` gives, always for those, and then changes nothing. Which reason is reported is only tested.
-- **Those who stay drop a player at the same frame,** and agree on all that they've both confirmed, even while only one knows of the drop. That supposes that notices arrive as they were given, and that the two dropped the same player first. That they always do is only tested.
 - **Your notice protects what you've confirmed.** It names your first missing frame, and you confirm nothing from there on until it's agreed. So while you stay, no drop comes too late for you, unless a notice was forged in your name.
-- **A player who has gone stays as they were,** and doesn't kick. The ball's move ends where it would without them. They depart in their drop frame, and from then on are played with no buttons.
 - **A goal is confirmed once,** in the update that confirms its frame, and only when everyone's inputs for that frame and all earlier ones are known, apart from a dropped player's from their drop frame on. The same goes for other effects. A frame changes the score only by its goal.
 - **No team ever has more than the winning score,** even in a guess.
 - **A result is given exactly when the winning goal has been confirmed.** It has that goal's team, score and frame, and no later frame is confirmed. After that, `advance` and `settle` change nothing, and report no events, replay or wait. A match with no winning score never has a result.
-- **Those who stay get the same result,** once they've confirmed its frame, if they have the same winning score. That supposes what their agreeing on a drop does.
 - **The world waits** exactly when one more frame would outrun its history, and otherwise plays one. It does neither if a winning goal that it has already played is now certain.
 - **A wrong guess leaves no trace.** Each update's world is what comes of playing from the start with every input and drop that's known, and guessing only the other inputs, as far as any winning goal. `frames_replayed` counts from the first wrong guess.
 - **Your buttons act at once.** A new frame is played with all the buttons that were given for it, whoever else is late, unless their player has been dropped or it comes after a winning goal.
@@ -107,13 +115,17 @@ The limit is a squeeze. If a wall or another player also touches the ball, from 
 - **Events come in the order given above.** If you act on them in that order, you're never told to keep or stop an effect that isn't running, or to start one that is. After each update, the effects left running are just those of the unconfirmed frames.
 - **An accepted input is never lost or changed,** and `input` reads back just those. A refused one changes nothing. No call undoes a confirmed frame, or lowers `frames_played`.
 - **`first_missing` is exact.** That player's input is missing for that frame and known for every earlier one, so it never acknowledges a lost input. It fails only for a player who isn't in the match.
-- **A goal goes by where the ball's move ends.** A ball in play scores exactly when its center ends past the end line, and between the posts or level with one. It bounces exactly when it would end anywhere else off the pitch, and otherwise it ends up just there. The move includes the players' pushes, whose strength and direction are only tested, and any block that cuts it short.
-- **After a goal, the ball lies in that goal's mouth** until the kickoff. It's on the end line, level with where its scoring move ended.
-- **A player's block is never late.** At any speed, a ball that would end its move in their body, coming from outside, is stopped less than 150 mm in. They stop no ball without touching it, unless it's slower than 8 mm a frame along each axis. That's proved of each player's block by itself. Applying the first block, and the rebound that follows, are only tested.
-- **A kick happens** exactly when a player on the pitch who has finished their cooldown holds the button, with the ball in play and within reach. Only a kick starts a cooldown, which falls by one each frame until it's over, there's a kickoff or the player goes.
-- **Play stops only for a goal, and always starts again.** The countdown falls by one each frame while the ball lies still. A kickoff happens exactly when it runs out, with the ball on the center spot and everyone who's left back where they began.
 - **`add_input`, `give_notice`, `add_notice`, `advance`, `settle` and `first_missing` never hang.**
 - **No index or arithmetic goes out of range,** apart from counts that would take more frames than could ever be played.
+
+The rules of play hold up to and including any winning goal. After that goal the world stands still, even while the goal is a guess.
+
+- **A player who has gone stays as they were,** and doesn't kick. The ball's move ends where it would without them. They depart in their drop frame, and from then on are played with no buttons.
+- **A goal goes by where the ball's move ends.** A ball in play scores exactly when its center ends past the end line, and between the posts or level with one. It bounces exactly when it would end anywhere else off the pitch, and otherwise it ends up just there. The move includes the players' pushes, whose strength and direction are only tested, and any block that cuts it short.
+- **After a goal, the ball lies in that goal's mouth** until the kickoff. It's on the end line, level with where its scoring move ended.
+- **A player's block is never late.** At any speed, a ball that would end its move in their body, coming from outside, is stopped less than 150 mm in. They stop no ball without touching it, unless it's slower than 8 mm a frame along each axis. That's proved of each player's block by itself, and leaves out the walls: a ball that bounces off one can end that frame deep in a body, or go on through it. Applying the first block, and the rebound that follows, are only tested.
+- **A kick happens** exactly when a player on the pitch who has finished their cooldown holds the button, with the ball in play and within reach. Only a kick starts a cooldown, which falls by one each frame until it's over, there's a kickoff or the player goes.
+- **Play stops only for a goal, and starts again unless that goal won the match.** The countdown falls by one each frame while the ball lies still. A kickoff happens exactly when it runs out, with the ball on the center spot and everyone who's left back where they began.
 
 The proofs are about one build. They use its own code for running, for pushing and blocking the ball and for making a checksum, so they can't tell if those are wrong or have changed.
 
