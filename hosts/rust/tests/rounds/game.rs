@@ -1,0 +1,88 @@
+//! A match in which player 0 charges at the goal, and the others run out of the way.
+
+use std::collections::BTreeMap;
+
+use kickabout::client::{Client, Packet};
+use stet_rollback::*;
+
+/// Is given the round, the receiver and a packet that's due. It may damage the packet, and says
+/// whether it arrives.
+pub trait Line: FnMut(usize, usize, &mut Packet) -> bool {}
+impl<F: FnMut(usize, usize, &mut Packet) -> bool> Line for F {}
+
+pub struct Game {
+    pub clients: Vec<Client>,
+    pub length: usize,
+    /// Returns how many rounds each copy of a packet takes, given its sender and receiver.
+    pub delays: Box<dyn FnMut(usize, usize) -> Vec<usize>>,
+    pub round: usize,
+    in_flight: BTreeMap<usize, Vec<(usize, Packet)>>,
+}
+
+impl Game {
+    /// There's a player for each history limit and winning score.
+    pub fn new(players: &[(usize, Option<i64>)]) -> Game {
+        let join = |(seat, &(limit, goals))| match goals {
+            Some(goals) => Client::with_winning_score(seat, players.len(), limit, goals).unwrap(),
+            None => Client::new(seat, players.len(), limit).unwrap(),
+        };
+        Game {
+            clients: players.iter().enumerate().map(join).collect(),
+            length: 3_600,
+            delays: Box::new(|_, _| vec![1]),
+            round: 0,
+            in_flight: BTreeMap::new(),
+        }
+    }
+
+    /// Delivers the packets that are due, and then has each client tick and send to the others.
+    pub fn play_round(&mut self, mut line: impl Line) {
+        for (to, mut packet) in self.in_flight.remove(&self.round).unwrap_or_default() {
+            if line(self.round, to, &mut packet) {
+                _ = self.clients[to].receive(&packet);
+            }
+        }
+        let players = self.clients.len();
+        for (seat, client) in self.clients.iter_mut().enumerate() {
+            if client.latest.frames_played >= self.length {
+                client.settle().unwrap();
+            } else if seat == 0 {
+                client.tick(BUTTON_RIGHT | BUTTON_KICK).unwrap();
+            } else {
+                client.tick(BUTTON_UP).unwrap();
+            }
+            for to in (0..players).filter(|&to| to != seat) {
+                for delay in (self.delays)(seat, to) {
+                    let due = self.in_flight.entry(self.round + delay).or_default();
+                    due.push((to, client.packet_for(to).unwrap()));
+                }
+            }
+        }
+        self.round += 1;
+    }
+
+    pub fn play_until(&mut self, round: usize, mut line: impl Line) {
+        while self.round < round {
+            self.play_round(&mut line);
+        }
+    }
+
+    /// Plays until these players have all finished.
+    pub fn finish(&mut self, seats: &[usize], mut line: impl Line) {
+        while !seats.iter().all(|&seat| self.has_finished(seat)) {
+            assert!(self.round < 20_000, "the match is stuck");
+            self.play_round(&mut line);
+        }
+    }
+
+    pub fn has_finished(&self, seat: usize) -> bool {
+        self.clients[seat].has_finished(self.length)
+    }
+
+    /// Returns the players who haven't been dropped, as far as this one knows.
+    pub fn stayers(&self, seat: usize) -> Vec<usize> {
+        (0..self.clients.len())
+            .filter(|&player| self.clients[seat].drop_frame(player).is_none())
+            .collect()
+    }
+}

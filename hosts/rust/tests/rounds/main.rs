@@ -1,0 +1,4 @@
+//! Matches that are played a round at a time, in which a test decides what becomes of each packet.
+
+mod game;
+mod outages;
