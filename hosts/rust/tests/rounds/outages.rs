@@ -1,5 +1,7 @@
 //! Matches in which packets are lost or late, but never damaged.
 
+use kickabout::{client::Client, Rng};
+
 use crate::game::{Game, Line};
 
 /// Plays to the end, checks that these players agree and dropped just the others, and returns
@@ -48,4 +50,84 @@ fn a_short_deafness_a_dead_link_and_an_outage_for_everyone_drop_nobody() {
     check(1, 1_199, |from, to| matches!((from, to), (0, 3) | (3, 0)));
     check(1, 1_199, |_, _| true);
     check(40, 1_199, |_, _| true);
+}
+
+/// Returns a short match with drawn histories, in which each link has a delay of its own.
+fn short_match(players: usize, longest_delay: usize, rng: &mut Rng) -> Game {
+    let lineup = [(); 4].map(|_| ([0, 12, 100][rng.below(3)], None));
+    let delays = [[(); 4]; 4].map(|links| links.map(|_| 1 + rng.below(longest_delay)));
+    let mut game = Game::new(&lineup[..players]);
+    game.length = 300;
+    game.delays = Box::new(move |from, to| vec![delays[from][to]]);
+    game
+}
+
+#[test]
+fn the_others_soon_play_on_however_a_friend_is_cut_off_until_two_are_left() {
+    for seed in 0..200 {
+        println!("seed {seed}");
+        let mut rng = Rng(seed);
+        let mut game = short_match(2 + rng.below(3), 5, &mut rng);
+        let mut stayers = game.stayers(0);
+        let mut is_dead = [[false; 4]; 4];
+        while stayers.len() > 2 {
+            game.play_until(game.round + rng.below(30), |_, to, p| !is_dead[p.from][to]);
+            // Sometimes everyone is cut off, and all but the leaver come back.
+            game.play_until(game.round + rng.below(2) * rng.below(400), |_, _, _| false);
+
+            // All of the leaver's links fail in one direction, and any of them in the other.
+            let leaver = stayers.remove(rng.below(stayers.len()));
+            let is_deaf = rng.below(3) > 0;
+            for friend in 0..game.clients.len() {
+                is_dead[friend][leaver] |= is_deaf || rng.below(3) == 0;
+                is_dead[leaver][friend] |= !is_deaf || rng.below(3) == 0;
+            }
+
+            let deadline = game.round + 400;
+            let plays_on = |client: &Client| {
+                let drop_frame = client.drop_frame(leaver);
+                drop_frame.is_some_and(|frame| client.latest.frames_confirmed > frame)
+            };
+            while !stayers.iter().all(|&seat| plays_on(&game.clients[seat])) {
+                assert!(game.round < deadline, "the others are still waiting");
+                game.play_round(|_, to, p| !is_dead[p.from][to]);
+            }
+        }
+
+        game.play_until(game.round + 600, |_, to, p| {
+            to != stayers[0] && !is_dead[p.from][to]
+        });
+        finish_with(&mut game, &stayers, |_, _, _| true);
+    }
+}
+
+#[test]
+fn no_lesser_or_shared_outage_drops_anybody_however_uneven_the_delays() {
+    for seed in 0..400 {
+        println!("seed {seed}");
+        let mut rng = Rng(seed);
+        let players = 3 + rng.below(2);
+        let mut game = short_match(players, [1, 10, 170][rng.below(3)], &mut rng);
+        game.length = 20;
+        let one = rng.below(players);
+        let other = (one + 1 + rng.below(players - 1)) % players;
+        if rng.below(2) == 0 {
+            // After an outage, this player's old news goes on arriving when the others' is fresh.
+            let slow = 1 + rng.below(175);
+            game.delays = Box::new(move |from, _| vec![if from == one { slow } else { 1 }]);
+        }
+
+        let (kind, start) = (seed % 4, 200 + rng.below(50));
+        let outage = start..start + if kind == 0 { 179 } else { 150 + rng.below(600) };
+        game.play_until(outage.end + 600, |round, to, packet| {
+            let is_dead = match kind {
+                0 => to == one,
+                1 => [(one, other), (other, one)].contains(&(packet.from, to)),
+                2 => to == one || to == other,
+                _ => true,
+            };
+            !(is_dead && outage.contains(&round))
+        });
+        finish_with(&mut game, &[0, 1, 2, 3][..players], |_, _, _| true);
+    }
 }
