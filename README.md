@@ -77,10 +77,13 @@ Drops go one at a time, and leave at least two players. A refused notice changes
 
 The Rust client does all this by itself. It gives notice once it and all the others who'd stay have heard nothing from a player for 180 ticks, or once one of them has given notice. After an outage that cut everyone off, it first allows 30 ticks for the last to come back. `is_dropped` says that it has been dropped itself.
 
+A friend who can send but can't hear is dropped in the same way. A client that has heard nobody for 180 ticks says so in its packets, and from then on the others count those as silence. So if they hear one another, they play on after about 360 ticks. Hearing nobody for less than 180 ticks drops nobody, and nor does an outage that cuts everyone off. The friend can't tell that they've been dropped until they hear someone again.
+
 The limits:
 - If a second player goes silent before a drop is complete, the world may wait for ever. A drop is complete once all who stay have every notice, and the leaver's inputs up to its frame.
 - It also waits for ever if those who stay give notice on different players, or if one of the last two leaves.
-- One dead link between two players drops nobody, so the world waits until it's mended.
+- One dead link between two players drops nobody, so the world waits until it's mended. It also waits while two players hear nobody.
+- A friend whose packets take over 180 ticks, when the others' are quick, can be dropped at the start or after an outage.
 - A build from before drops plays along with the same checksums, but gives no notice. Only that player can then be dropped. The Rust client's packets have new fields.
 
 ## Blocking a shot

@@ -8,7 +8,8 @@ use stet_rollback::{
 
 use crate::Result;
 
-/// A player is dropped once all the others have heard nothing from them for this many ticks.
+/// A player is dropped once all the others have heard nothing from them for this many ticks, or
+/// only that they're deaf. A player is deaf once they've heard nobody for as long.
 const PATIENCE: usize = 180;
 
 /// A friend is in touch while the gaps between their packets are no more than this many ticks.
@@ -35,8 +36,10 @@ pub struct Packet {
 pub struct News {
     /// The sender's tick, so that news that was overtaken can be told from the latest.
     pub tick: usize,
-    /// The players whom the sender has stopped hearing from.
+    /// The players whom the sender has stopped hearing from, or who have long been deaf.
     pub silent: [bool; MAX_PLAYERS as usize],
+    /// The sender has long heard nobody who stays.
+    pub is_deaf: bool,
     /// The first frame for which the sender lacks each player's input.
     pub first_missing: [usize; MAX_PLAYERS as usize],
     /// Every notice that the sender has, in the order that it took them.
@@ -52,7 +55,7 @@ impl News {
             .notices
             .iter()
             .flat_map(|notice| [notice.giver as usize, notice.leaver as usize, notice.frame]);
-        [from, self.tick]
+        [from, self.tick, usize::from(self.is_deaf)]
             .into_iter()
             .chain(self.silent.map(usize::from))
             .chain(self.first_missing)
@@ -77,6 +80,8 @@ struct Friend {
     heard_at: usize,
     /// The same, for their first packet after a long gap.
     back_at: usize,
+    /// The same, for their first news of being deaf, if they still are.
+    deaf_at: Option<usize>,
     drop_frame: Option<usize>,
 }
 
@@ -280,15 +285,23 @@ impl Client {
 
     /// Says that we've long heard nothing from this player, though we do hear the others. After an
     /// outage that cut everyone off, whoever came back a moment late would otherwise be dropped.
+    ///
+    /// News that they're deaf counts as nothing. We don't act on it at once, since after such an
+    /// outage it keeps coming from a friend on a slow link, who can hear again.
     fn is_silent(&self, leaver: usize) -> bool {
         self.staying().all(|(seat, friend)| {
             let gap = self.ticks - friend.heard_at;
             if seat == leaver {
-                gap > PATIENCE
+                gap > PATIENCE || friend.deaf_at.is_some_and(|at| self.ticks - at > PATIENCE)
             } else {
                 gap <= LONGEST_GAP && self.ticks - friend.back_at > LONGEST_GAP
             }
         })
+    }
+
+    fn is_deaf(&self) -> bool {
+        self.staying()
+            .all(|(_, friend)| self.ticks - friend.heard_at > PATIENCE)
     }
 
     fn should_give_up_on(&self, leaver: usize) -> bool {
@@ -340,6 +353,7 @@ impl Client {
     fn news(&self) -> Result<News> {
         let mut news = News {
             tick: self.ticks,
+            is_deaf: self.is_deaf(),
             notices: self.notices.clone(),
             last_frame: self.last_frame(),
             ..News::default()
@@ -357,9 +371,11 @@ impl Client {
         if packet.news.digest(packet.from) != packet.news_digest {
             return Err("a packet's news is damaged".into());
         }
-        let known = &mut self.friends[packet.from].news;
-        if packet.news.tick >= known.tick {
-            known.clone_from(&packet.news);
+        let friend = &mut self.friends[packet.from];
+        if packet.news.tick >= friend.news.tick {
+            friend.news.clone_from(&packet.news);
+            let since = friend.deaf_at.unwrap_or(self.ticks);
+            friend.deaf_at = packet.news.is_deaf.then_some(since);
         }
         for &notice in &packet.news.notices {
             self.take_notice(notice)?;

@@ -1,6 +1,6 @@
 //! Matches in which packets are lost or late, but never damaged.
 
-use kickabout::{client::Client, Rng};
+use kickabout::Rng;
 
 use crate::game::{Game, Line};
 
@@ -84,13 +84,15 @@ fn the_others_soon_play_on_however_a_friend_is_cut_off_until_two_are_left() {
             }
 
             let deadline = game.round + 400;
-            let plays_on = |client: &Client| {
-                let drop_frame = client.drop_frame(leaver);
-                drop_frame.is_some_and(|frame| client.latest.frames_confirmed > frame)
-            };
-            while !stayers.iter().all(|&seat| plays_on(&game.clients[seat])) {
+            let mut waiting = stayers.clone();
+            while !waiting.is_empty() {
                 assert!(game.round < deadline, "the others are still waiting");
+                let before: Vec<_> = game.clients.iter().map(|c| c.latest.checksum).collect();
                 game.play_round(|_, to, p| !is_dead[p.from][to]);
+                waiting.retain(|&seat| {
+                    let client = &game.clients[seat];
+                    client.drop_frame(leaver).is_none() || client.latest.checksum == before[seat]
+                });
             }
         }
 
