@@ -1,0 +1,63 @@
+//! How matches end when friends' games differ.
+
+use kickabout::client::Packet;
+use stet_rollback::*;
+
+use crate::game::{Game, Line};
+
+/// Damages the first packet on this link that has the part that `damage` looks for.
+fn once(link: (usize, usize), damage: impl Fn(&mut Packet) -> Option<()>) -> impl Line {
+    let mut is_done = false;
+    move |_, to, packet: &mut Packet| {
+        is_done = is_done || (packet.from, to) == link && damage(packet).is_some();
+        true
+    }
+}
+
+fn both(mut first: impl Line, mut second: impl Line) -> impl Line {
+    move |round, to, packet: &mut Packet| first(round, to, packet) && second(round, to, packet)
+}
+
+fn input_for(frame: usize, packet: &mut Packet) -> Option<&mut Input> {
+    packet.inputs.iter_mut().find(|input| input.frame == frame)
+}
+
+fn checksum_for(frame: usize, packet: &mut Packet) -> Option<&mut Checksum> {
+    packet.checksum.as_mut().filter(|sum| sum.frame == frame)
+}
+
+/// Has player 1 see player 0 start a frame late, and so score in frame 95 and not in 94.
+fn late_start() -> impl Line {
+    once((0, 1), |packet| {
+        input_for(0, packet).map(|input| input.buttons ^= BUTTON_RIGHT)
+    })
+}
+
+fn last_frames(game: &Game) -> Vec<Option<usize>> {
+    let outcomes = game.clients.iter().map(|client| client.latest.outcome);
+    outcomes.map(|outcome| Some(outcome?.last_frame)).collect()
+}
+
+#[test]
+fn a_checksum_that_was_moved_past_a_friends_ending_strands_nobody() {
+    let mut game = Game::new(&[(0, Some(1)), (12, Some(1))]);
+    let moved = once((0, 1), |packet| {
+        checksum_for(94, packet).map(|checksum| checksum.frame = 95)
+    });
+    game.finish(&[0, 1], both(late_start(), moved));
+    assert_eq!(last_frames(&game), [Some(94), None]);
+    assert_eq!(game.clients[0].disagrees_with, [1].into());
+    assert_eq!(game.clients[1].disagrees_with, [0].into());
+}
+
+#[test]
+fn an_input_that_was_moved_past_a_friends_ending_strands_nobody() {
+    let mut game = Game::new(&[(0, Some(1)), (12, Some(1))]);
+    let moved = once((0, 1), |packet| {
+        input_for(31, packet).map(|input| input.frame = 95)
+    });
+    game.finish(&[0, 1], both(late_start(), moved));
+    assert_eq!(last_frames(&game), [Some(94), Some(95)]);
+    assert_eq!(game.clients[0].disagrees_with, [1].into());
+    assert_eq!(game.clients[1].disagrees_with, [0].into());
+}
