@@ -3,3 +3,4 @@
 mod endings;
 mod game;
 mod outages;
+mod trouble;

@@ -1,0 +1,104 @@
+//! Drawn matches in which anything may go wrong, and the rules that have to hold in all of them.
+
+use kickabout::{client::Packet, Rng};
+
+use crate::game::Game;
+
+/// Flips a bit, or moves the number a little, since one that's nearly right does most harm.
+fn garble(number: &mut usize, rng: &mut Rng) {
+    match [0, 0, 2, 7, 64][rng.below(5)] {
+        0 => *number = number.wrapping_add(1 + rng.below(3)),
+        width => *number ^= 1 << rng.below(width),
+    }
+}
+
+const FIELDS: usize = 10;
+
+fn damage(packet: &mut Packet, field: usize, rng: &mut Rng) {
+    let at = rng.below((packet.inputs.len() + packet.passed_on.len()).max(1));
+    let input = packet
+        .inputs
+        .iter_mut()
+        .chain(&mut packet.passed_on)
+        .nth(at);
+    match (field, input, &mut packet.checksum) {
+        (0, Some(input), _) => input.buttons ^= 1 << rng.below(6),
+        (1, Some(input), _) => garble(&mut input.frame, rng),
+        (2, Some(input), _) => input.player ^= 1 << rng.below(3),
+        (3, _, Some(checksum)) => garble(&mut checksum.frame, rng),
+        (4, _, Some(checksum)) => checksum.value ^= 1 << rng.below(64),
+        (5, _, _) => packet.from ^= 1 + rng.below(4),
+        (6, _, _) => garble(&mut packet.acknowledged, rng),
+        (7, _, _) => garble(&mut packet.news.tick, rng),
+        (8, _, _) => garble(packet.news.last_frame.get_or_insert(90), rng),
+        (9, _, _) => packet.news.is_deaf ^= true,
+        _ => {} // This packet has no such field.
+    }
+}
+
+/// Plays a match until all who stay have finished, and a little longer. It calls `check` with each
+/// player who says that they've finished, after each round.
+fn play_troubled_match(seed: u64, check: impl Fn(&Game, usize)) {
+    println!("seed {seed}");
+    let mut rng = Rng(seed);
+    let players = 2 + rng.below(3);
+    let scores = [&[Some(1)][..], &[Some(1), Some(2), None]][usize::from(rng.below(4) == 0)];
+    let lineup = [(); 4].map(|_| {
+        (
+            [0, 2, 12, 100][rng.below(4)],
+            scores[rng.below(scores.len())],
+        )
+    });
+    let mut game = Game::new(&lineup[..players]);
+    game.length = [94, 95, 96, 100, 200, 200][rng.below(6)];
+
+    let jitter = [[(); 4]; 4].map(|links| links.map(|_| [1, 1, 3, 20][rng.below(4)]));
+    let mut network = Rng(!seed);
+    game.delays = Box::new(move |from, to| {
+        let copies = [0, 1, 1, 1, 2][network.below(5)];
+        (0..copies)
+            .map(|_| 1 + network.below(jitter[from][to]))
+            .collect()
+    });
+
+    let fields: Vec<_> = (0..FIELDS).filter(|_| rng.below(2) == 0).collect();
+    let (early_odds, late_odds) = ([20, 200, 5_000][rng.below(3)], [3, 10, 100][rng.below(3)]);
+    // Near the first goal, one player's links may fail one after another, so that they're dropped.
+    let leaver = (players > 2 && rng.below(3) == 0).then(|| rng.below(players));
+    let unheard_after = [(); 4].map(|_| rng.below(40));
+
+    let (mut rounds_near_goal, mut rounds_finished) = (0, 0);
+    while rounds_finished < 40 {
+        assert!(game.round < 10_000, "the match is stuck");
+        game.play_round(|_, to, packet| {
+            if Some(packet.from) == leaver && rounds_near_goal > unheard_after[to] {
+                return false;
+            }
+            let odds = match rounds_near_goal {
+                0 => early_odds,
+                1..100 => late_odds,
+                _ => return true,
+            };
+            for &field in &fields {
+                if rng.below(odds) == 0 {
+                    damage(packet, field, &mut rng);
+                }
+            }
+            true
+        });
+
+        let finished: Vec<_> = (0..players)
+            .filter(|&seat| game.has_finished(seat))
+            .collect();
+        finished.iter().for_each(|&seat| check(&game, seat));
+        rounds_finished += usize::from(finished.len() == players);
+        rounds_near_goal += usize::from(game.clients[0].latest.frames_confirmed > 85);
+    }
+}
+
+#[test]
+fn everyone_finishes_once_sound_packets_flow_again() {
+    for seed in 0..500 {
+        play_troubled_match(seed, |_, _| {});
+    }
+}
