@@ -24,6 +24,8 @@ pub struct Packet {
     /// The sender has the receiver's inputs for every frame before this one.
     pub acknowledged: usize,
     pub checksum: Option<Checksum>,
+    /// A damaged checksum could pass for the last one, or be for a frame that never comes.
+    pub checksum_digest: u64,
     pub news: News,
     /// A notice can't be taken back, so one that was damaged could stop the match for good.
     pub news_digest: u64,
@@ -49,23 +51,37 @@ pub struct News {
 }
 
 impl News {
-    /// Hashes the news and its sender, in the manner of FNV-1a.
+    /// Hashes the news and its sender.
     fn digest(&self, from: usize) -> u64 {
         let notices = self
             .notices
             .iter()
             .flat_map(|notice| [notice.giver as usize, notice.leaver as usize, notice.frame]);
-        [from, self.tick, usize::from(self.is_deaf)]
+        let numbers = [from, self.tick, usize::from(self.is_deaf)]
             .into_iter()
             .chain(self.silent.map(usize::from))
             .chain(self.first_missing)
             .chain(notices)
-            .chain(self.last_frame)
-            .flat_map(|number| (number as u64).to_le_bytes())
-            .fold(0xcbf29ce484222325, |hash, byte| {
-                (hash ^ u64::from(byte)).wrapping_mul(0x100000001b3)
-            })
+            .chain(self.last_frame);
+        digest(numbers.map(|number| number as u64))
     }
+}
+
+fn checksum_digest(checksum: Option<Checksum>) -> u64 {
+    digest(
+        checksum
+            .iter()
+            .flat_map(|sum| [sum.frame as u64, sum.value]),
+    )
+}
+
+/// Hashes numbers in the manner of FNV-1a.
+fn digest(numbers: impl Iterator<Item = u64>) -> u64 {
+    numbers
+        .flat_map(u64::to_le_bytes)
+        .fold(0xcbf29ce484222325, |hash, byte| {
+            (hash ^ u64::from(byte)).wrapping_mul(0x100000001b3)
+        })
 }
 
 #[derive(Clone, Default)]
@@ -208,6 +224,7 @@ impl Client {
             inputs: Vec::new(),
             acknowledged: self.session.first_missing(friend as i64)?,
             checksum: None,
+            checksum_digest: 0,
             news_digest: news.digest(self.seat),
             news,
             passed_on: Vec::new(),
@@ -219,6 +236,7 @@ impl Client {
             packet.checksum = self.latest.checksum;
             packet.passed_on = self.inputs_to_pass_on(friend)?;
         }
+        packet.checksum_digest = checksum_digest(packet.checksum);
         Ok(packet)
     }
 
@@ -253,8 +271,8 @@ impl Client {
         let sent = self.own_inputs.len();
         // This may go back, which costs a resend, and undoes one that was too high.
         friend.acknowledged = packet.acknowledged.min(sent);
-        // Nobody can have confirmed a frame before we sent our input for it.
-        let checksum = packet.checksum.filter(|checksum| checksum.frame < sent);
+        let is_sound = checksum_digest(packet.checksum) == packet.checksum_digest;
+        let checksum = packet.checksum.filter(|_| is_sound);
         // The older one is kept, since a friend's newest might always be ahead of us.
         friend.unchecked = friend.unchecked.or(checksum);
         let news = self.take_news(packet);
@@ -267,7 +285,7 @@ impl Client {
             return Err("a packet acknowledges inputs that were never sent".into());
         }
         if checksum != packet.checksum {
-            return Err("a packet confirms inputs that were never sent".into());
+            return Err("a packet's checksum is damaged".into());
         }
         news.and(passed_on)
     }
