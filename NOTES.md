@@ -47,6 +47,7 @@ The rules about agreeing speak of the players who stay.
 - The Rust client plays on after a damaged packet. It reports one that it can tell is wrong, and still uses its sound parts, unless it can't tell who sent it. It never acts on a checksum, a notice or any other news that doesn't match its digest.
 - The Rust client gives notice once it and all the others who'd stay have for 180 ticks heard nothing from a player, or only that the player hears nobody, or once one of them has given notice. It passes on the leaver's inputs, and finishes without their checksums. One dead link drops nobody, and the world waits until it's mended.
 - After an outage that cut everyone off, the Rust client calls a player silent only once it has been back in touch with all the others for 30 ticks, with no gap longer than that.
-- The Rust client finishes at the winning goal or the agreed length, whichever comes first, once it has compared the last frame's checksum with every friend who stays. If the length runs out first, there's no result. If a friend's match ends where its own doesn't, it reports a disagreement and finishes there, since no more of their inputs will come.
+- The Rust client finishes at the winning goal or the agreed length, whichever comes first, once it has compared the last frame's checksum with every friend who stays. If the length runs out first, there's no result.
+- If a friend's match ends where its own doesn't, the Rust client reports a disagreement, gives no more inputs and tells the others, who do the same. They finish at the last frame for which everyone gave an input, or at their own winning goal if that comes first. That stands even if the friend is then dropped.
 - A client goes by the order in which it takes notices, so a leaver's own session can count a notice that those who stay don't. The Rust client avoids that by sending every notice that it has, in order.
 - A dropped player can't come back. Their Rust client says so once it hears, cancels its tentative effects and plays no more. What it confirmed from the drop frame on is void, and so is a result that came of it.

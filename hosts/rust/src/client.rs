@@ -48,6 +48,8 @@ pub struct News {
     pub notices: Vec<Notice>,
     /// The frame of the winning goal, if the sender has confirmed one.
     pub last_frame: Option<usize>,
+    /// If the sender will give no more inputs, the most frames that anyone's match should have.
+    pub frame_limit: Option<usize>,
 }
 
 impl News {
@@ -57,12 +59,15 @@ impl News {
             .notices
             .iter()
             .flat_map(|notice| [notice.giver as usize, notice.leaver as usize, notice.frame]);
+        let ending = [self.last_frame, self.frame_limit]
+            .into_iter()
+            .flat_map(|frame| [usize::from(frame.is_some()), frame.unwrap_or(0)]);
         let numbers = [from, self.tick, usize::from(self.is_deaf)]
             .into_iter()
             .chain(self.silent.map(usize::from))
             .chain(self.first_missing)
             .chain(notices)
-            .chain(self.last_frame);
+            .chain(ending);
         digest(numbers.map(|number| number as u64))
     }
 }
@@ -110,7 +115,7 @@ pub struct Client {
     friends: Vec<Friend>,
     ticks: usize,
     notices: Vec<Notice>,
-    /// A frame in which a friend's match ended and ours didn't. They'll give no more inputs.
+    /// If a friend's match has ended without ours, how many frames ours will have. It may yet fall.
     cut_short_at: Option<usize>,
     pub latest: Update,
     /// Stands in for the sounds that have been started, and may have to be stopped.
@@ -156,7 +161,10 @@ impl Client {
     /// Plays a frame with the buttons that are held now, unless the world has to wait. A kick
     /// that a wait leaves unused goes into the next frame that we give buttons for.
     pub fn tick(&mut self, buttons: u8) -> Result<()> {
-        if self.is_dropped() || self.latest.outcome.is_some() {
+        if self.is_dropped()
+            || self.latest.outcome.is_some()
+            || self.is_cut_short_by(self.latest.frames_played)
+        {
             return self.settle();
         }
         self.watch_for_a_leaver()?;
@@ -198,12 +206,17 @@ impl Client {
     /// with every friend who stays. Only then is `disagrees_with` complete. Keep sending for a
     /// while, so that they can finish too. It's also true if we've been dropped.
     pub fn has_finished(&self, length: usize) -> bool {
-        let ends = [self.last_frame(), self.cut_short_at].into_iter().flatten();
-        let frames = ends.fold(length, |frames, last| frames.min(last + 1));
+        let is_compared = |friend: &Friend| {
+            let end = friend
+                .news
+                .last_frame
+                .map(|last| last + 1)
+                .or(friend.news.frame_limit);
+            friend.frames_compared >= end.unwrap_or(length).min(length)
+        };
         self.is_dropped()
-            || self
-                .staying()
-                .all(|(_, friend)| friend.frames_compared >= frames)
+            || (self.is_over() || self.latest.frames_confirmed >= length)
+                && self.staying().all(|(_, friend)| is_compared(friend))
     }
 
     /// Returns the first frame that's played without this player, if they've been dropped.
@@ -295,6 +308,15 @@ impl Client {
         self.latest.outcome.map(|outcome| outcome.last_frame)
     }
 
+    fn is_cut_short_by(&self, frames: usize) -> bool {
+        self.cut_short_at.is_some_and(|limit| frames >= limit)
+    }
+
+    /// Says that we've confirmed the last frame of a match that was won or cut short.
+    fn is_over(&self) -> bool {
+        self.latest.outcome.is_some() || self.is_cut_short_by(self.latest.frames_confirmed)
+    }
+
     /// Returns the friends who haven't been dropped, with their seats.
     fn staying(&self) -> impl Iterator<Item = (usize, &Friend)> {
         let friends = self.friends.iter().enumerate();
@@ -374,6 +396,10 @@ impl Client {
             is_deaf: self.is_deaf(),
             notices: self.notices.clone(),
             last_frame: self.last_frame(),
+            frame_limit: match self.latest.outcome {
+                Some(_) => Some(self.own_inputs.len()),
+                None => self.cut_short_at,
+            },
             ..News::default()
         };
         for (seat, _) in self.staying() {
@@ -465,12 +491,31 @@ impl Client {
             };
             if last < self.latest.frames_confirmed && ours != Some(last) {
                 self.disagrees_with.insert(seat);
-                self.cut_short_at = Some(self.cut_short_at.map_or(last, |at| at.min(last)));
             }
+        }
+        if ours.is_none() {
+            self.follow_endings();
+        }
+    }
+
+    /// Cuts our match short if a friend's has ended without it, or has been cut short itself. We
+    /// all go on to the lowest limit, so that friends whose games agree end in the same frame.
+    fn follow_endings(&mut self) {
+        // Until we've confirmed a friend's last frame, ours may end there too.
+        let may_be_ours = |last| last >= self.latest.frames_confirmed;
+        let lowest = self
+            .staying()
+            .filter(|(_, friend)| !friend.news.last_frame.is_some_and(may_be_ours))
+            .filter_map(|(_, friend)| friend.news.frame_limit)
+            .min();
+        if let Some(theirs) = lowest {
+            let ours = self.cut_short_at.unwrap_or(self.own_inputs.len());
+            self.cut_short_at = Some(ours.min(theirs));
         }
     }
 
     fn compare_checksums(&mut self) -> Result<()> {
+        let is_over = self.is_over();
         for (seat, friend) in self.friends.iter_mut().enumerate() {
             // A leaver may have confirmed frames with themselves in, which we play without them.
             let (Some(checksum), None) = (friend.unchecked.take(), friend.drop_frame) else {
@@ -478,11 +523,12 @@ impl Client {
             };
             match self.session.compare(&checksum)? {
                 Verdict::Agrees => {}
-                Verdict::Disagrees => _ = self.disagrees_with.insert(seat),
-                Verdict::TooSoon => {
+                Verdict::TooSoon if !is_over => {
                     friend.unchecked = Some(checksum);
                     continue;
                 }
+                // The session doesn't know when a match has been cut short.
+                Verdict::Disagrees | Verdict::TooSoon => _ = self.disagrees_with.insert(seat),
             }
             friend.frames_compared = friend.frames_compared.max(checksum.frame + 1);
         }

@@ -61,3 +61,19 @@ fn an_input_that_was_moved_past_a_friends_ending_strands_nobody() {
     assert_eq!(game.clients[0].disagrees_with, [1].into());
     assert_eq!(game.clients[1].disagrees_with, [0].into());
 }
+
+#[test]
+fn a_sound_checksum_from_beyond_a_third_friends_ending_strands_nobody() {
+    // Only player 1 can confirm frame 95, and player 2 hears no checksum of theirs for 94.
+    let mut game = Game::new(&[(0, Some(1)), (12, None), (12, None)]);
+    let moved = once((0, 1), |packet| {
+        input_for(31, packet).map(|input| input.frame = 95)
+    });
+    let line = both(moved, |_, to, packet| {
+        (packet.from, to) != (1, 2) || checksum_for(94, packet).is_none()
+    });
+    game.finish(&[0, 1, 2], line);
+    assert_eq!(game.clients[1].latest.frames_confirmed, 96);
+    assert_eq!(game.clients[2].latest.frames_confirmed, 95);
+    assert_eq!(game.clients[2].disagrees_with, [0, 1].into());
+}

@@ -12,7 +12,7 @@ fn garble(number: &mut usize, rng: &mut Rng) {
     }
 }
 
-const FIELDS: usize = 10;
+const FIELDS: usize = 11;
 
 fn damage(packet: &mut Packet, field: usize, rng: &mut Rng) {
     let at = rng.below((packet.inputs.len() + packet.passed_on.len()).max(1));
@@ -32,6 +32,7 @@ fn damage(packet: &mut Packet, field: usize, rng: &mut Rng) {
         (7, _, _) => garble(&mut packet.news.tick, rng),
         (8, _, _) => garble(packet.news.last_frame.get_or_insert(90), rng),
         (9, _, _) => packet.news.is_deaf ^= true,
+        (10, _, _) => garble(packet.news.frame_limit.get_or_insert(90), rng),
         _ => {} // This packet has no such field.
     }
 }
