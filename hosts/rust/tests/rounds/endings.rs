@@ -77,3 +77,42 @@ fn a_sound_checksum_from_beyond_a_third_friends_ending_strands_nobody() {
     assert_eq!(game.clients[2].latest.frames_confirmed, 95);
     assert_eq!(game.clients[2].disagrees_with, [0, 1].into());
 }
+
+fn statuses(events: &[Event], frame: usize, effect: Effect) -> Vec<Status> {
+    events
+        .iter()
+        .filter(|event| event.frame == frame && event.effect == effect)
+        .map(|event| event.status)
+        .collect()
+}
+
+const STARTED_AND_STOPPED: [Status; 2] = [Status::Tentative, Status::Canceled];
+
+#[test]
+fn a_goal_after_a_friends_ending_is_canceled() {
+    let mut game = Game::new(&[(0, Some(1)), (12, Some(1))]);
+    game.play_until(2_000, late_start());
+    assert!(game.has_finished(1));
+    let client = &game.clients[1];
+    assert_eq!(client.latest.frames_confirmed, 95);
+    assert_eq!(client.latest.outcome, None);
+    assert_eq!(client.disagrees_with, [0].into());
+    assert_eq!(
+        statuses(&game.events[1], 95, Effect::Goal(Team::Left)),
+        STARTED_AND_STOPPED
+    );
+    assert!(game
+        .clients
+        .iter()
+        .all(|client| client.tentative.is_empty()));
+}
+
+#[test]
+fn effects_after_a_friends_lower_winning_score_are_canceled() {
+    let mut game = Game::new(&[(100, Some(1)), (100, Some(2))]);
+    game.play_until(2_000, |_, _, _| true);
+    for (seat, client) in game.clients.iter().enumerate() {
+        assert!(game.has_finished(seat));
+        assert_eq!(client.tentative, [].into());
+    }
+}

@@ -16,6 +16,8 @@ pub struct Game {
     /// Returns how many rounds each copy of a packet takes, given its sender and receiver.
     pub delays: Box<dyn FnMut(usize, usize) -> Vec<usize>>,
     pub round: usize,
+    /// Every event that each client has reported.
+    pub events: Vec<Vec<Event>>,
     in_flight: BTreeMap<usize, Vec<(usize, Packet)>>,
 }
 
@@ -31,6 +33,7 @@ impl Game {
             length: 3_600,
             delays: Box::new(|_, _| vec![1]),
             round: 0,
+            events: vec![Vec::new(); players.len()],
             in_flight: BTreeMap::new(),
         }
     }
@@ -51,6 +54,7 @@ impl Game {
             } else {
                 client.tick(BUTTON_UP).unwrap();
             }
+            self.events[seat].extend_from_slice(&client.latest.events);
             for to in (0..players).filter(|&to| to != seat) {
                 for delay in (self.delays)(seat, to) {
                     let due = self.in_flight.entry(self.round + delay).or_default();
