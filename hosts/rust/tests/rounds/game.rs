@@ -38,13 +38,20 @@ impl Game {
         }
     }
 
-    /// Delivers the packets that are due, and then has each client tick and send to the others.
-    pub fn play_round(&mut self, mut line: impl Line) {
+    pub fn play_round(&mut self, line: impl Line) {
+        self.deliver(line);
+        self.tick_and_send();
+    }
+
+    pub fn deliver(&mut self, mut line: impl Line) {
         for (to, mut packet) in self.in_flight.remove(&self.round).unwrap_or_default() {
             if line(self.round, to, &mut packet) {
                 _ = self.clients[to].receive(&packet);
             }
         }
+    }
+
+    pub fn tick_and_send(&mut self) {
         let players = self.clients.len();
         for (seat, client) in self.clients.iter_mut().enumerate() {
             if client.latest.frames_played >= self.length {

@@ -1,6 +1,9 @@
 //! Drawn matches in which anything may go wrong, and the rules that have to hold in all of them.
 
+use std::collections::BTreeSet;
+
 use kickabout::{client::Packet, Rng};
+use stet_rollback::Status;
 
 use crate::game::Game;
 
@@ -38,7 +41,7 @@ fn damage(packet: &mut Packet, field: usize, rng: &mut Rng) {
 }
 
 /// Plays a match until all who stay have finished, and a little longer. It calls `check` with each
-/// player who says that they've finished, after each round.
+/// player who says that they've finished, both before and after each tick.
 fn play_troubled_match(seed: u64, check: impl Fn(&Game, usize)) {
     println!("seed {seed}");
     let mut rng = Rng(seed);
@@ -68,10 +71,14 @@ fn play_troubled_match(seed: u64, check: impl Fn(&Game, usize)) {
     let leaver = (players > 2 && rng.below(3) == 0).then(|| rng.below(players));
     let unheard_after = [(); 4].map(|_| rng.below(40));
 
+    let check_finished = |game: &Game| {
+        let finished = (0..players).filter(|&seat| game.has_finished(seat));
+        finished.inspect(|&seat| check(game, seat)).count()
+    };
     let (mut rounds_near_goal, mut rounds_finished) = (0, 0);
     while rounds_finished < 40 {
         assert!(game.round < 10_000, "the match is stuck");
-        game.play_round(|_, to, packet| {
+        game.deliver(|_, to, packet| {
             if Some(packet.from) == leaver && rounds_near_goal > unheard_after[to] {
                 return false;
             }
@@ -88,11 +95,9 @@ fn play_troubled_match(seed: u64, check: impl Fn(&Game, usize)) {
             true
         });
 
-        let finished: Vec<_> = (0..players)
-            .filter(|&seat| game.has_finished(seat))
-            .collect();
-        finished.iter().for_each(|&seat| check(&game, seat));
-        rounds_finished += usize::from(finished.len() == players);
+        check_finished(&game);
+        game.tick_and_send();
+        rounds_finished += usize::from(check_finished(&game) == players);
         rounds_near_goal += usize::from(game.clients[0].latest.frames_confirmed > 85);
     }
 }
@@ -101,5 +106,22 @@ fn play_troubled_match(seed: u64, check: impl Fn(&Game, usize)) {
 fn everyone_finishes_once_sound_packets_flow_again() {
     for seed in 0..500 {
         play_troubled_match(seed, |_, _| {});
+    }
+}
+
+#[test]
+fn whoever_has_finished_has_kept_or_stopped_each_effect_and_starts_no_more() {
+    for seed in 500..800 {
+        play_troubled_match(seed, |game, seat| {
+            let mut running = BTreeSet::new();
+            for event in &game.events[seat] {
+                let effect = (event.frame, &event.effect);
+                match event.status {
+                    Status::Tentative => assert!(running.insert(effect)),
+                    Status::Confirmed | Status::Canceled => assert!(running.remove(&effect)),
+                }
+            }
+            assert!(running.is_empty(), "{seat} left {running:?} running");
+        });
     }
 }
