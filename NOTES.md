@@ -10,7 +10,7 @@ The rules about agreeing speak of the players who stay.
 2. A goal is confirmed once, and only when every input up to it is known, apart from a dropped player's from their drop frame on.
 3. The game waits when it would outrun its saved history, and at no other time.
 4. My buttons act on the very next frame, unless it comes after a winning goal, and a wrong guess about a friend's leaves no trace once the real ones arrive.
-5. Every effect that I'm told to start is confirmed or canceled by the time its frame is confirmed, and never both.
+5. Every effect that I'm told to start is confirmed or canceled by the time its frame is confirmed or my client has finished, and never both, however my match ends.
 6. An input that was accepted is never lost or changed.
 7. If our games agree then so do our checksums, and if they don't, the checksums show it.
 8. In a match where nobody is dropped, a new build gives the same checksums as an old one, so we needn't all update at once.

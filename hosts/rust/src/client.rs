@@ -196,15 +196,20 @@ impl Client {
             return Ok(());
         }
         self.watch_for_a_leaver()?;
-        self.latest = self.session.settle()?;
-        self.play_effects();
+        if self.is_over() {
+            self.stand_down();
+        } else {
+            self.latest = self.session.settle()?;
+            self.play_effects();
+        }
         self.compare_endings();
         self.compare_checksums()
     }
 
     /// Says whether a match of this length has been compared to its end, or to its winning goal,
     /// with every friend who stays. Only then is `disagrees_with` complete. Keep sending for a
-    /// while, so that they can finish too. It's also true if we've been dropped.
+    /// while, so that they can finish too. It's also true if we've been dropped, once the next
+    /// tick has canceled our effects.
     pub fn has_finished(&self, length: usize) -> bool {
         let is_compared = |friend: &Friend| {
             let end = friend
@@ -214,9 +219,12 @@ impl Client {
                 .or(friend.news.frame_limit);
             friend.frames_compared >= end.unwrap_or(length).min(length)
         };
-        self.is_dropped()
-            || (self.is_over() || self.latest.frames_confirmed >= length)
-                && self.staying().all(|(_, friend)| is_compared(friend))
+        let has_ended = if self.is_dropped() || self.is_over() {
+            self.tentative.is_empty()
+        } else {
+            self.latest.frames_confirmed >= length
+        };
+        has_ended && (self.is_dropped() || self.staying().all(|(_, friend)| is_compared(friend)))
     }
 
     /// Returns the first frame that's played without this player, if they've been dropped.
