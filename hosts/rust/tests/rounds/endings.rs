@@ -116,3 +116,45 @@ fn effects_after_a_friends_lower_winning_score_are_canceled() {
         assert_eq!(client.tentative, [].into());
     }
 }
+
+/// Player 1's last frame differs, and `spoil` gets their first three packets that would show that
+/// to player 2. Meanwhile player 0's last checksum reaches player 2 in player 1's name.
+fn check_a_misnamed_checksum(spoil: fn(&mut Checksum) -> bool) {
+    let mut game = Game::new(&[(0, Some(1)); 3]);
+    let pressed = once((0, 1), |packet| {
+        input_for(94, packet).map(|input| input.buttons |= BUTTON_UP)
+    });
+    let mut spoiled = 0;
+    let mut line = both(pressed, move |_, to, packet| {
+        match (packet.from, to, checksum_for(94, packet)) {
+            (1, 2, Some(checksum)) if spoiled < 3 => {
+                spoiled += 1;
+                spoil(checksum)
+            }
+            _ => true,
+        }
+    });
+    while game.clients[2].latest.outcome.is_none() {
+        game.play_round(&mut line);
+    }
+
+    let misnamed = once((0, 2), |packet| {
+        checksum_for(94, packet)?;
+        packet.inputs.is_empty().then(|| packet.from = 1)
+    });
+    game.finish(&[2], both(line, misnamed));
+    assert_eq!(game.clients[2].disagrees_with, [1].into());
+}
+
+#[test]
+fn one_friends_last_checksum_does_not_stand_in_for_anothers_that_was_lost() {
+    check_a_misnamed_checksum(|_| false);
+}
+
+#[test]
+fn one_friends_last_checksum_does_not_stand_in_for_anothers_that_was_damaged() {
+    check_a_misnamed_checksum(|checksum| {
+        checksum.frame ^= 1;
+        true
+    });
+}
