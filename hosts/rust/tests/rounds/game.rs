@@ -1,6 +1,6 @@
 //! A match in which player 0 charges at the goal, and the others run out of the way.
 
-use std::collections::BTreeMap;
+use std::{cmp::max_by_key, collections::BTreeMap};
 
 use kickabout::client::{Client, Packet};
 use stet_rollback::*;
@@ -18,6 +18,8 @@ pub struct Game {
     pub round: usize,
     /// Every event that each client has reported.
     pub events: Vec<Vec<Event>>,
+    /// The latest checksum to arrive unchanged, by its receiver and then its real sender.
+    pub checksums_heard: Vec<Vec<Option<Checksum>>>,
     in_flight: BTreeMap<usize, Vec<(usize, Packet)>>,
 }
 
@@ -34,6 +36,7 @@ impl Game {
             delays: Box::new(|_, _| vec![1]),
             round: 0,
             events: vec![Vec::new(); players.len()],
+            checksums_heard: vec![vec![None; players.len()]; players.len()],
             in_flight: BTreeMap::new(),
         }
     }
@@ -45,8 +48,14 @@ impl Game {
 
     pub fn deliver(&mut self, mut line: impl Line) {
         for (to, mut packet) in self.in_flight.remove(&self.round).unwrap_or_default() {
-            if line(self.round, to, &mut packet) {
-                _ = self.clients[to].receive(&packet);
+            let (from, checksum) = (packet.from, packet.checksum);
+            if !line(self.round, to, &mut packet) {
+                continue;
+            }
+            _ = self.clients[to].receive(&packet);
+            if (packet.from, packet.checksum) == (from, checksum) {
+                let heard = &mut self.checksums_heard[to][from];
+                *heard = max_by_key(*heard, checksum, |sum| sum.map(|sum| sum.frame));
             }
         }
     }

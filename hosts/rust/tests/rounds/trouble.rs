@@ -125,3 +125,30 @@ fn whoever_has_finished_has_kept_or_stopped_each_effect_and_starts_no_more() {
         });
     }
 }
+
+#[test]
+fn whoever_has_finished_has_every_last_checksum_and_names_just_those_whose_games_differ() {
+    for seed in 800..1_300 {
+        play_troubled_match(seed, |game, seat| {
+            let ours = &game.clients[seat];
+            for friend in game.stayers(seat) {
+                let theirs = &game.clients[friend];
+                if friend == seat || ours.is_dropped() || theirs.is_dropped() {
+                    continue;
+                }
+                let last = theirs.latest.checksum;
+                assert_eq!(
+                    game.checksums_heard[seat][friend], last,
+                    "{seat} lacks {friend}'s last checksum"
+                );
+                let differs =
+                    last != ours.latest.checksum || theirs.latest.outcome != ours.latest.outcome;
+                assert_eq!(
+                    ours.disagrees_with.contains(&friend),
+                    differs,
+                    "{seat} is wrong about {friend}"
+                );
+            }
+        });
+    }
+}
