@@ -21,6 +21,7 @@ The rules about agreeing speak of the players who stay.
 13. A match with no winning score is exactly as it was before there were any. One that has a winning score has the same worlds, effects and checksums up to and including its last frame.
 14. A result never rests on a guess. It comes with the update that confirms the winning goal, is the same for us all, and never changes.
 15. Damage never strands us. Once sound packets flow again, every client that stays finishes, even if our matches end in different frames.
+16. When my client says that it has finished, it has compared the last checksum of every friend who stays, and names each whose game differs.
 
 ## Other rules
 - Opposite buttons cancel out. Top speed is 120 mm a frame, or 85 along each axis on a diagonal, though that's 0.2% faster. Walls stop players, and players pass through each other.
@@ -44,7 +45,7 @@ The rules about agreeing speak of the players who stay.
 - Early inputs have no limit, in the library or in the Rust client, since the players are friends.
 - The first input to arrive for a player and frame stands. A friend who sends different buttons to different clients is caught by the checksums.
 - The Rust client has one set of buttons for each frame. They never change once they're given. If kick is held on any tick whose buttons go unused because of a wait, the next frame that it gives buttons for includes kick. That's one frame, however many taps there were, and directions aren't carried over.
-- The Rust client plays on after a damaged packet. It reports one that it can tell is wrong, and still uses its sound parts, unless it can't tell who sent it. It never acts on a checksum, a notice or any other news that doesn't match its digest.
+- The Rust client plays on after a damaged packet. It reports one that it can tell is wrong, and still uses its sound parts, unless it can't tell who sent it. It never acts on a checksum, a notice or any other news that doesn't match its digest, or on a checksum whose news doesn't.
 - The Rust client gives notice once it and all the others who'd stay have for 180 ticks heard nothing from a player, or only that the player hears nobody, or once one of them has given notice. It passes on the leaver's inputs, and finishes without their checksums. One dead link drops nobody, and the world waits until it's mended.
 - After an outage that cut everyone off, the Rust client calls a player silent only once it has been back in touch with all the others for 30 ticks, with no gap longer than that.
 - The Rust client finishes at the winning goal or the agreed length, whichever comes first, once it has compared the last frame's checksum with every friend who stays. If the length runs out first, there's no result.

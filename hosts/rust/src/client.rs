@@ -46,6 +46,7 @@ pub struct News {
     pub first_missing: [usize; MAX_PLAYERS as usize],
     /// Every notice that the sender has, in the order that it took them.
     pub notices: Vec<Notice>,
+    pub frames_confirmed: usize,
     /// The frame of the winning goal, if the sender has confirmed one.
     pub last_frame: Option<usize>,
     /// If the sender will give no more inputs, the most frames that anyone's match should have.
@@ -53,6 +54,12 @@ pub struct News {
 }
 
 impl News {
+    /// Says that the sender has confirmed the last frame of a match that was won or cut short.
+    fn is_over(&self) -> bool {
+        let is_reached = |limit| self.frames_confirmed >= limit;
+        self.last_frame.is_some() || self.frame_limit.is_some_and(is_reached)
+    }
+
     /// Hashes the news and its sender.
     fn digest(&self, from: usize) -> u64 {
         let notices = self
@@ -62,22 +69,27 @@ impl News {
         let ending = [self.last_frame, self.frame_limit]
             .into_iter()
             .flat_map(|frame| [usize::from(frame.is_some()), frame.unwrap_or(0)]);
-        let numbers = [from, self.tick, usize::from(self.is_deaf)]
-            .into_iter()
-            .chain(self.silent.map(usize::from))
-            .chain(self.first_missing)
-            .chain(notices)
-            .chain(ending);
+        let numbers = [
+            from,
+            self.tick,
+            self.frames_confirmed,
+            usize::from(self.is_deaf),
+        ]
+        .into_iter()
+        .chain(self.silent.map(usize::from))
+        .chain(self.first_missing)
+        .chain(notices)
+        .chain(ending);
         digest(numbers.map(|number| number as u64))
     }
 }
 
-fn checksum_digest(checksum: Option<Checksum>) -> u64 {
-    digest(
-        checksum
-            .iter()
-            .flat_map(|sum| [sum.frame as u64, sum.value]),
-    )
+/// Hashes a checksum and its sender.
+fn checksum_digest(checksum: Option<Checksum>, from: usize) -> u64 {
+    let numbers = checksum
+        .iter()
+        .flat_map(|sum| [sum.frame as u64, sum.value]);
+    digest(numbers.chain([from as u64]))
 }
 
 /// Hashes numbers in the manner of FNV-1a.
@@ -96,6 +108,8 @@ struct Friend {
     unchecked: Option<Checksum>,
     /// How many frames the checksums that we've compared with theirs cover.
     frames_compared: usize,
+    /// How many frames their match had, if it was won or cut short and we've compared endings since.
+    frames_in_all: Option<usize>,
     news: News,
     /// How many ticks we had run when we last heard from them.
     heard_at: usize,
@@ -212,12 +226,7 @@ impl Client {
     /// tick has canceled our effects.
     pub fn has_finished(&self, length: usize) -> bool {
         let is_compared = |friend: &Friend| {
-            let end = friend
-                .news
-                .last_frame
-                .map(|last| last + 1)
-                .or(friend.news.frame_limit);
-            friend.frames_compared >= end.unwrap_or(length).min(length)
+            friend.frames_compared >= friend.frames_in_all.unwrap_or(length).min(length)
         };
         let has_ended = if self.is_dropped() || self.is_over() {
             self.tentative.is_empty()
@@ -257,7 +266,7 @@ impl Client {
             packet.checksum = self.latest.checksum;
             packet.passed_on = self.inputs_to_pass_on(friend)?;
         }
-        packet.checksum_digest = checksum_digest(packet.checksum);
+        packet.checksum_digest = checksum_digest(packet.checksum, self.seat);
         Ok(packet)
     }
 
@@ -278,6 +287,13 @@ impl Client {
         {
             return Err("a packet has someone else's inputs".into());
         }
+        // Either digest shows who sent it.
+        let has_sound_news = packet.news.digest(packet.from) == packet.news_digest;
+        let has_sound_checksum =
+            checksum_digest(packet.checksum, packet.from) == packet.checksum_digest;
+        if !has_sound_news && !has_sound_checksum {
+            return Err("a packet's sender may be wrong".into());
+        }
 
         if friend.drop_frame.is_some() {
             return Ok(());
@@ -292,11 +308,16 @@ impl Client {
         let sent = self.own_inputs.len();
         // This may go back, which costs a resend, and undoes one that was too high.
         friend.acknowledged = packet.acknowledged.min(sent);
-        let is_sound = checksum_digest(packet.checksum) == packet.checksum_digest;
-        let checksum = packet.checksum.filter(|_| is_sound);
-        // The older one is kept, since a friend's newest might always be ahead of us.
-        friend.unchecked = friend.unchecked.or(checksum);
-        let news = self.take_news(packet);
+        // A checksum needs its news, which says whether the sender's match ended there.
+        if has_sound_checksum && has_sound_news {
+            // The older one is kept, since a friend's newest might always be ahead of us.
+            friend.unchecked = friend.unchecked.or(packet.checksum);
+        }
+        let news = if has_sound_news {
+            self.take_news(packet)
+        } else {
+            Err("a packet's news is damaged".into())
+        };
         let passed_on = self.take_passed_on(&packet.passed_on);
         for input in &packet.inputs {
             self.session.add_input(input)?;
@@ -305,7 +326,7 @@ impl Client {
         if packet.acknowledged > sent {
             return Err("a packet acknowledges inputs that were never sent".into());
         }
-        if checksum != packet.checksum {
+        if packet.checksum.is_some() && !has_sound_checksum {
             return Err("a packet's checksum is damaged".into());
         }
         news.and(passed_on)
@@ -403,6 +424,7 @@ impl Client {
             tick: self.ticks,
             is_deaf: self.is_deaf(),
             notices: self.notices.clone(),
+            frames_confirmed: self.latest.frames_confirmed,
             last_frame: self.last_frame(),
             frame_limit: match self.latest.outcome {
                 Some(_) => Some(self.own_inputs.len()),
@@ -420,9 +442,6 @@ impl Client {
     }
 
     fn take_news(&mut self, packet: &Packet) -> Result<()> {
-        if packet.news.digest(packet.from) != packet.news_digest {
-            return Err("a packet's news is damaged".into());
-        }
         let friend = &mut self.friends[packet.from];
         if packet.news.tick >= friend.news.tick {
             friend.news.clone_from(&packet.news);
@@ -490,18 +509,24 @@ impl Client {
         }
     }
 
-    /// Spots a friend whose match ended in a frame that we've confirmed, when ours didn't.
+    /// Spots a friend whose match ended where ours didn't, or didn't end where ours did. With
+    /// different winning scores, the checksums needn't show that.
     fn compare_endings(&mut self) {
-        let ours = self.last_frame();
-        for (seat, friend) in self.friends.iter().enumerate() {
-            let (Some(last), None) = (friend.news.last_frame, friend.drop_frame) else {
+        let (confirmed, last_frame) = (self.latest.frames_confirmed, self.last_frame());
+        let is_over = self.is_over();
+        for (seat, friend) in self.friends.iter_mut().enumerate() {
+            if seat == self.seat || friend.drop_frame.is_some() {
                 continue;
-            };
-            if last < self.latest.frames_confirmed && ours != Some(last) {
+            }
+            let news = &friend.news;
+            let can_tell = news.is_over() && news.frames_confirmed <= confirmed
+                || is_over && confirmed <= news.frames_confirmed;
+            if can_tell && (news.frames_confirmed, news.last_frame) != (confirmed, last_frame) {
                 self.disagrees_with.insert(seat);
             }
+            friend.frames_in_all = news.is_over().then_some(news.frames_confirmed);
         }
-        if ours.is_none() {
+        if self.latest.outcome.is_none() {
             self.follow_endings();
         }
     }

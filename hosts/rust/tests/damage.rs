@@ -201,12 +201,8 @@ fn no_damage_stops_a_match_or_hides_a_disagreement_once_the_line_clears() {
                 }
             });
 
-            // A checksum that's damaged, or taken for another friend's, can raise a false alarm.
-            let may_mislead = |field| matches!(field, &(From | ChecksumFrame | ChecksumValue));
             for (seat, client) in game.clients.iter().enumerate() {
-                let differing = really_differing(&game, seat);
-                assert!(client.disagrees_with.is_superset(&differing));
-                assert!(client.disagrees_with == differing || fields.iter().any(may_mislead));
+                assert_eq!(client.disagrees_with, really_differing(&game, seat));
             }
         }
     }

@@ -192,6 +192,7 @@ fn a_friend_who_was_given_a_higher_winning_score_finishes_and_is_told() {
         finish(&mut game, |game| charge(game, 3_600, |_, _| {}));
         assert_eq!(game.clients[1].latest.outcome, None);
         assert_eq!(game.clients[1].disagrees_with, [0].into());
+        assert_eq!(game.clients[0].disagrees_with, [1].into());
     }
 }
 

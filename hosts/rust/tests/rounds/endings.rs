@@ -33,6 +33,13 @@ fn late_start() -> impl Line {
     })
 }
 
+/// Gives player 1 an input of player 0's for frame 95, which comes after player 0's winning goal.
+fn input_never_given() -> impl Line {
+    once((0, 1), |packet| {
+        input_for(31, packet).map(|input| input.frame = 95)
+    })
+}
+
 fn last_frames(game: &Game) -> Vec<Option<usize>> {
     let outcomes = game.clients.iter().map(|client| client.latest.outcome);
     outcomes.map(|outcome| Some(outcome?.last_frame)).collect()
@@ -53,10 +60,7 @@ fn a_checksum_that_was_moved_past_a_friends_ending_strands_nobody() {
 #[test]
 fn an_input_that_was_moved_past_a_friends_ending_strands_nobody() {
     let mut game = Game::new(&[(0, Some(1)), (12, Some(1))]);
-    let moved = once((0, 1), |packet| {
-        input_for(31, packet).map(|input| input.frame = 95)
-    });
-    game.finish(&[0, 1], both(late_start(), moved));
+    game.finish(&[0, 1], both(late_start(), input_never_given()));
     assert_eq!(last_frames(&game), [Some(94), Some(95)]);
     assert_eq!(game.clients[0].disagrees_with, [1].into());
     assert_eq!(game.clients[1].disagrees_with, [0].into());
@@ -66,10 +70,7 @@ fn an_input_that_was_moved_past_a_friends_ending_strands_nobody() {
 fn a_sound_checksum_from_beyond_a_third_friends_ending_strands_nobody() {
     // Only player 1 can confirm frame 95, and player 2 hears no checksum of theirs for 94.
     let mut game = Game::new(&[(0, Some(1)), (12, None), (12, None)]);
-    let moved = once((0, 1), |packet| {
-        input_for(31, packet).map(|input| input.frame = 95)
-    });
-    let line = both(moved, |_, to, packet| {
+    let line = both(input_never_given(), |_, to, packet| {
         (packet.from, to) != (1, 2) || checksum_for(94, packet).is_none()
     });
     game.finish(&[0, 1, 2], line);
@@ -157,4 +158,24 @@ fn one_friends_last_checksum_does_not_stand_in_for_anothers_that_was_damaged() {
         checksum.frame ^= 1;
         true
     });
+}
+
+#[test]
+fn a_client_has_not_finished_between_hearing_of_an_ending_and_comparing_it() {
+    // Player 0 is the last to confirm its goal, so player 1 compares player 2's last checksum
+    // without knowing that it's the last.
+    let mut game = Game::new(&[(0, Some(1)), (12, None), (12, None)]);
+    let line = both(input_never_given(), |round, to, packet| {
+        match (packet.from, to) {
+            (1, 0) => round > 150 || input_for(94, packet).is_none(),
+            (2, 1) => packet.news.frame_limit.is_none(),
+            _ => true,
+        }
+    });
+    game.play_until(200, line);
+    game.deliver(|_, _, _| true);
+    assert!(!game.has_finished(1));
+    game.tick_and_send();
+    assert!(game.has_finished(1));
+    assert_eq!(game.clients[1].disagrees_with, [0, 2].into());
 }

@@ -15,7 +15,7 @@ fn garble(number: &mut usize, rng: &mut Rng) {
     }
 }
 
-const FIELDS: usize = 11;
+const FIELDS: usize = 13;
 
 fn damage(packet: &mut Packet, field: usize, rng: &mut Rng) {
     let at = rng.below((packet.inputs.len() + packet.passed_on.len()).max(1));
@@ -36,6 +36,8 @@ fn damage(packet: &mut Packet, field: usize, rng: &mut Rng) {
         (8, _, _) => garble(packet.news.last_frame.get_or_insert(90), rng),
         (9, _, _) => packet.news.is_deaf ^= true,
         (10, _, _) => garble(packet.news.frame_limit.get_or_insert(90), rng),
+        (11, _, _) => garble(&mut packet.news.frames_confirmed, rng),
+        (12, _, _) => packet.checksum_digest ^= 1 << rng.below(64),
         _ => {} // This packet has no such field.
     }
 }
