@@ -20,6 +20,8 @@ pub struct Game {
     pub events: Vec<Vec<Event>>,
     /// The latest checksum to arrive unchanged, by its receiver and then its real sender.
     pub checksums_heard: Vec<Vec<Option<Checksum>>>,
+    /// Every error that `receive` has given.
+    pub errors: Vec<String>,
     in_flight: BTreeMap<usize, Vec<(usize, Packet)>>,
 }
 
@@ -37,6 +39,7 @@ impl Game {
             round: 0,
             events: vec![Vec::new(); players.len()],
             checksums_heard: vec![vec![None; players.len()]; players.len()],
+            errors: Vec::new(),
             in_flight: BTreeMap::new(),
         }
     }
@@ -52,7 +55,10 @@ impl Game {
             if !line(self.round, to, &mut packet) {
                 continue;
             }
-            _ = self.clients[to].receive(&packet);
+            if let Err(error) = self.clients[to].receive(&packet) {
+                self.errors
+                    .push(format!("round {}, {from} to {to}: {error}", self.round));
+            }
             if (packet.from, packet.checksum) == (from, checksum) {
                 let heard = &mut self.checksums_heard[to][from];
                 *heard = max_by_key(*heard, checksum, |sum| sum.map(|sum| sum.frame));

@@ -8,6 +8,7 @@ use crate::game::{Game, Line};
 /// their checksum.
 fn finish_with(game: &mut Game, stayers: &[usize], line: impl Line) -> u64 {
     game.finish(stayers, line);
+    assert_eq!(game.errors.first(), None);
     let checksum = game.clients[stayers[0]].latest.checksum.unwrap();
     for &seat in stayers {
         let client = &game.clients[seat];
@@ -132,4 +133,17 @@ fn no_lesser_or_shared_outage_drops_anybody_however_uneven_the_delays() {
         });
         finish_with(&mut game, &[0, 1, 2, 3][..players], |_, _, _| true);
     }
+}
+
+#[test]
+fn a_packet_from_a_friend_who_has_just_been_dropped_gives_no_error() {
+    let mut game = Game::new(&[(12, None); 4]);
+    let checksum = finish_with(&mut game, &[0, 1, 2], |round, to, packet| {
+        !matches!(
+            (packet.from, to, round),
+            (3, 0, 605..=785) | (3, 1 | 2, 600..=785) | (0 | 2, 1, 786..=787)
+        )
+    });
+    assert_eq!(game.clients[1].drop_frame(3), Some(604));
+    assert_eq!(checksum, 6455341038360895930);
 }
