@@ -3,6 +3,7 @@
 use std::{cmp::max_by_key, collections::BTreeMap};
 
 use kickabout::client::{Client, Packet};
+use kickabout::Rng;
 use stet_rollback::*;
 
 /// Is given the round, the receiver and a packet that's due. It may damage the packet, and says
@@ -10,11 +11,23 @@ use stet_rollback::*;
 pub trait Line: FnMut(usize, usize, &mut Packet) -> bool {}
 impl<F: FnMut(usize, usize, &mut Packet) -> bool> Line for F {}
 
+/// Returns how many rounds each copy of a packet takes, given its sender and receiver.
+type Delays = Box<dyn FnMut(usize, usize) -> Vec<usize>>;
+
+/// Loses some packets and repeats others. Each takes up to its link's number of rounds.
+pub fn unreliable(longest: [[usize; 4]; 4], mut rng: Rng) -> Delays {
+    Box::new(move |from, to| {
+        let copies = [0, 1, 1, 1, 2][rng.below(5)];
+        (0..copies)
+            .map(|_| 1 + rng.below(longest[from][to]))
+            .collect()
+    })
+}
+
 pub struct Game {
     pub clients: Vec<Client>,
     pub length: usize,
-    /// Returns how many rounds each copy of a packet takes, given its sender and receiver.
-    pub delays: Box<dyn FnMut(usize, usize) -> Vec<usize>>,
+    pub delays: Delays,
     pub round: usize,
     /// Every event that each client has reported.
     pub events: Vec<Vec<Event>>,

@@ -2,7 +2,7 @@
 
 use kickabout::Rng;
 
-use crate::game::{Game, Line};
+use crate::game::{unreliable, Game, Line};
 
 /// Plays to the end, checks that these players agree and dropped just the others, and returns
 /// their checksum.
@@ -146,4 +146,50 @@ fn a_packet_from_a_friend_who_has_just_been_dropped_gives_no_error() {
     });
     assert_eq!(game.clients[1].drop_frame(3), Some(604));
     assert_eq!(checksum, 6455341038360895930);
+}
+
+#[test]
+fn sound_packets_give_no_error_or_alarm_however_they_are_lost_delayed_or_repeated() {
+    let drops_known = |game: &Game| -> usize {
+        let players = game.clients.len();
+        (0..players)
+            .map(|seat| players - game.stayers(seat).len())
+            .sum()
+    };
+    let mut drops = 0;
+    for seed in 0..200 {
+        println!("seed {seed}");
+        let mut rng = Rng(seed);
+        let players = 3 + rng.below(2);
+        let goals = [None, None, Some(1)][rng.below(3)];
+        let lineup = [(); 4].map(|_| ([0, 12, 100][rng.below(3)], goals));
+        let mut game = Game::new(&lineup[..players]);
+        let jitter = [[(); 4]; 4].map(|links| links.map(|_| [1, 3, 20, 250][rng.below(4)]));
+        game.delays = unreliable(jitter, Rng(!seed));
+
+        while game.round < 900 {
+            // One player goes unheard, deaf, both or neither, and a few other links fail too.
+            let (one, is_unheard, is_deaf) =
+                (rng.below(players), rng.below(2) == 0, rng.below(3) == 0);
+            let fails_at = [[(); 4]; 4].map(|links| links.map(|_| game.round + rng.below(20)));
+            let is_dead = [[(); 4]; 4].map(|links| links.map(|_| rng.below(20) == 0));
+            let (end, before) = (game.round + rng.below(600), drops_known(&game));
+            while game.round < end && drops_known(&game) == before {
+                game.play_round(|round, to, packet| {
+                    let from = packet.from;
+                    let is_cut = is_unheard && from == one || is_deaf && to == one;
+                    !(is_cut || is_dead[from][to]) || round < fails_at[from][to]
+                });
+            }
+
+            // Then, while only some may know of a drop, any link may be up or down.
+            let is_up = [[(); 4]; 4].map(|links| links.map(|_| rng.below(2) == 0));
+            game.play_until(game.round + rng.below(40), |_, to, p| is_up[p.from][to]);
+        }
+
+        assert_eq!(game.errors.first(), None);
+        assert!(game.clients.iter().all(|c| c.disagrees_with.is_empty()));
+        drops += players - game.stayers(0).len();
+    }
+    assert!(drops > 50, "too few players were dropped to test anything");
 }

@@ -5,7 +5,7 @@ use std::collections::BTreeSet;
 use kickabout::{client::Packet, Rng};
 use stet_rollback::Status;
 
-use crate::game::Game;
+use crate::game::{unreliable, Game};
 
 /// Flips a bit, or moves the number a little, since one that's nearly right does most harm.
 fn garble(number: &mut usize, rng: &mut Rng) {
@@ -59,13 +59,7 @@ fn play_troubled_match(seed: u64, check: impl Fn(&Game, usize)) {
     game.length = [94, 95, 96, 100, 200, 200][rng.below(6)];
 
     let jitter = [[(); 4]; 4].map(|links| links.map(|_| [1, 1, 3, 20][rng.below(4)]));
-    let mut network = Rng(!seed);
-    game.delays = Box::new(move |from, to| {
-        let copies = [0, 1, 1, 1, 2][network.below(5)];
-        (0..copies)
-            .map(|_| 1 + network.below(jitter[from][to]))
-            .collect()
-    });
+    game.delays = unreliable(jitter, Rng(!seed));
 
     let fields: Vec<_> = (0..FIELDS).filter(|_| rng.below(2) == 0).collect();
     let (early_odds, late_odds) = ([20, 200, 5_000][rng.below(3)], [3, 10, 100][rng.below(3)]);
