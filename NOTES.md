@@ -22,6 +22,7 @@ The rules about agreeing speak of the players who stay.
 14. A result never rests on a guess. It comes with the update that confirms the winning goal, is the same for us all, and never changes.
 15. Damage never strands us. Once sound packets flow again, every client that stays finishes, even if our matches end in different frames.
 16. When my client says that it has finished, it has compared the last checksum of every friend who stays, and names each whose game differs.
+17. While no packet has been damaged, receiving never gives an error, however packets are lost, delayed, repeated or reordered.
 
 ## Other rules
 - Opposite buttons cancel out. Top speed is 120 mm a frame, or 85 along each axis on a diagonal, though that's 0.2% faster. Walls stop players, and players pass through each other.

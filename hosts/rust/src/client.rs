@@ -408,6 +408,8 @@ impl Client {
             Err(Failed(BadNotice::TooLate(drop))) if drop.player == self.seat as i64 => {
                 self.friends[self.seat].drop_frame = Some(drop.frame);
                 self.latest.outcome = None;
+                // A friend needs it to accept the inputs that we now pass on.
+                self.notices.push(notice);
                 return Ok(());
             }
             added => added?,
