@@ -58,7 +58,7 @@ fn short_match(players: usize, longest_delay: usize, rng: &mut Rng) -> Game {
     let lineup = [(); 4].map(|_| ([0, 12, 100][rng.below(3)], None));
     let delays = [[(); 4]; 4].map(|links| links.map(|_| 1 + rng.below(longest_delay)));
     let mut game = Game::new(&lineup[..players]);
-    game.length = 300;
+    game.length = 500;
     game.delays = Box::new(move |from, to| vec![delays[from][to]]);
     game
 }
@@ -122,6 +122,9 @@ fn no_lesser_or_shared_outage_drops_anybody_however_uneven_the_delays() {
 
         let (kind, start) = (seed % 4, 200 + rng.below(50));
         let outage = start..start + if kind == 0 { 179 } else { 150 + rng.below(600) };
+        // It may let up for a moment, too briefly for news of that to get around.
+        let lull_at = start + rng.below(outage.len());
+        let lull = lull_at..lull_at + rng.below(2) * rng.below(40);
         game.play_until(outage.end + 600, |round, to, packet| {
             let is_dead = match kind {
                 0 => to == one,
@@ -129,7 +132,7 @@ fn no_lesser_or_shared_outage_drops_anybody_however_uneven_the_delays() {
                 2 => to == one || to == other,
                 _ => true,
             };
-            !(is_dead && outage.contains(&round))
+            !(is_dead && outage.contains(&round)) || lull.contains(&round)
         });
         finish_with(&mut game, &[0, 1, 2, 3][..players], |_, _, _| true);
     }
@@ -192,4 +195,16 @@ fn sound_packets_give_no_error_or_alarm_however_they_are_lost_delayed_or_repeate
         drops += players - game.stayers(0).len();
     }
     assert!(drops > 50, "too few players were dropped to test anything");
+}
+
+#[test]
+fn two_outages_for_everyone_in_a_row_do_not_drop_a_friend_on_a_slow_link() {
+    let mut game = Game::new(&[(100, None); 4]);
+    game.length = 700;
+    game.delays = Box::new(|from, _| vec![if from == 3 { 60 } else { 1 }]);
+    finish_with(
+        &mut game,
+        &[0, 1, 2, 3],
+        |round, _, _| !matches!(round, 600..900 | 910..1_200),
+    );
 }
