@@ -48,7 +48,7 @@ The rules about agreeing speak of the players who stay.
 - The Rust client has one set of buttons for each frame. They never change once they're given. If kick is held on any tick whose buttons go unused because of a wait, the next frame that it gives buttons for includes kick. That's one frame, however many taps there were, and directions aren't carried over.
 - The Rust client plays on after a damaged packet. It reports one that it can tell is wrong, and still uses its sound parts, unless it can't tell who sent it. It never acts on a checksum, a notice or any other news that doesn't match its digest, or on a checksum whose news doesn't.
 - The Rust client gives notice once it and all the others who'd stay have for 180 ticks heard nothing from a player, or only that the player hears nobody, or once one of them has given notice. It passes on the leaver's inputs, and finishes without their checksums. One dead link drops nobody, and the world waits until it's mended.
-- After an outage that cut everyone off, the Rust client calls a player silent only once it has been back in touch with all the others for 30 ticks, with no gap longer than that.
+- After an outage that cut everyone off, the Rust client calls a player silent only once it has been back in touch with all the others for 30 ticks, with no gap longer than that. Its 180 ticks for a player who hears nobody start afresh.
 - The Rust client finishes at the winning goal or the agreed length, whichever comes first, once it has compared the last frame's checksum with every friend who stays. If the length runs out first, there's no result.
 - If a friend's match ends where its own doesn't, the Rust client reports a disagreement, gives no more inputs and tells the others, who do the same. They finish at the last frame for which everyone gave an input, or at their own winning goal if that comes first. That stands even if the friend is then dropped.
 - A client goes by the order in which it takes notices, so a leaver's own session can count a notice that those who stay don't. The Rust client avoids that by sending every notice that it has, in order.

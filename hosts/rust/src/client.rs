@@ -368,9 +368,9 @@ impl Client {
         })
     }
 
-    fn is_deaf(&self) -> bool {
+    fn has_heard_nobody_for(&self, ticks: usize) -> bool {
         self.staying()
-            .all(|(_, friend)| self.ticks - friend.heard_at > PATIENCE)
+            .all(|(_, friend)| self.ticks - friend.heard_at > ticks)
     }
 
     fn should_give_up_on(&self, leaver: usize) -> bool {
@@ -387,6 +387,12 @@ impl Client {
 
     fn watch_for_a_leaver(&mut self) -> Result<()> {
         self.ticks += 1;
+        // While we're cut off ourselves, a friend may hear again without our knowing.
+        if self.has_heard_nobody_for(LONGEST_GAP) {
+            for friend in &mut self.friends {
+                friend.deaf_at = None;
+            }
+        }
         let Some((leaver, _)) = self
             .staying()
             .find(|(seat, _)| self.should_give_up_on(*seat))
@@ -424,7 +430,7 @@ impl Client {
     fn news(&self) -> Result<News> {
         let mut news = News {
             tick: self.ticks,
-            is_deaf: self.is_deaf(),
+            is_deaf: self.has_heard_nobody_for(PATIENCE),
             notices: self.notices.clone(),
             frames_confirmed: self.latest.frames_confirmed,
             last_frame: self.last_frame(),
