@@ -1,7 +1,7 @@
 # Notes
 
 ## Open questions
-- **Should players go on running while a winning goal is still a guess?** The ticket's cases have no history, so they don't say. Here the world stands still from that goal on, as it will if the guess is right, so nobody snaps back at the end and no guessed score passes the winning one. That's the exception in rule 4. Frames are still counted and buttons are still taken, and they act if the goal is canceled.
+None.
 
 ## Rules that must always hold
 The rules about agreeing speak of the players who stay.
@@ -40,6 +40,7 @@ The rules about agreeing speak of the players who stay.
 - From the drop frame on, the leaver doesn't run, kick, block or line up, and their inputs are accepted but have no effect. Their entry in the world stays as it last was, and is marked as gone. The teams don't change.
 - A second drop can have the same frame as the first, or an earlier one.
 - A winning score is optional, and from 1 to 99. The goal that brings a team to it ends the match, even an own goal, with no need to lead by two. Nothing else does, so a team whose players have all been dropped hasn't lost yet. Any length is for the clients to agree on.
+- The world stands still from a winning goal on, even while that goal is a guess. Frames are still counted and buttons are still taken, and they act if the goal is canceled.
 - Once a match is over, the world stays as the goal left it, and no frame is played, confirmed or waited for. Inputs and notices are accepted or refused as before, and change no update.
 - `frames_played` never falls, so frames that were counted before the winning goal was confirmed stay counted. Those after the last frame are empty, and are never confirmed.
 - A friend's checksum for a frame after the last one disagrees, since their match went on.
@@ -51,5 +52,6 @@ The rules about agreeing speak of the players who stay.
 - After an outage that cut everyone off, the Rust client calls a player silent only once it has been back in touch with all the others for 30 ticks, with no gap longer than that. Its 180 ticks for a player who hears nobody start afresh.
 - The Rust client finishes at the winning goal or the agreed length, whichever comes first, once it has compared the last frame's checksum with every friend who stays. If the length runs out first, there's no result.
 - If a friend's match ends where its own doesn't, the Rust client reports a disagreement, gives no more inputs and tells the others, who do the same. They finish at the last frame for which everyone gave an input, or at their own winning goal if that comes first. That stands even if the friend is then dropped.
+- Friends' games differ if their last checksums or their results do. So with different winning scores, the winner is told too.
 - A client goes by the order in which it takes notices, so a leaver's own session can count a notice that those who stay don't. The Rust client avoids that by sending every notice that it has, in order.
 - A dropped player can't come back. Their Rust client says so once it hears, cancels its tentative effects and plays no more. What it confirmed from the drop frame on is void, and so is a result that came of it.

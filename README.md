@@ -64,7 +64,11 @@ The update that confirms that goal has an `outcome`, with the `winner`, the `sco
 
 **Go by `outcome`, and not by the world's score.** While the winning goal is only tentative, the world stands still but frames are still counted, so keep giving inputs. If the goal is canceled, those frames are replayed with them. If it stands, they're never confirmed, so `frames_played` can stay above `frames_confirmed` for good.
 
-In the Rust client, use `Client::with_winning_score`, and read `latest.outcome`. `has_finished(length)` is true at the winning goal or the agreed length, whichever comes first, once the last frame's checksum has been compared with that of every friend who stays. If the length runs out first, there's no result. If a friend's match ends where yours doesn't, it finishes there, with that friend in `disagrees_with`. A client that learns that it was dropped in or before the last frame gives up its result.
+In the Rust client, use `Client::with_winning_score`, and read `latest.outcome`. `has_finished(length)` is true at the winning goal or the agreed length, whichever comes first, once the last frame's checksum has been compared with that of every friend who stays. If the length runs out first, there's no result. By then `disagrees_with` names each friend whose game or result differs, and every effect has been confirmed or canceled. A client that learns that it was dropped in or before the last frame gives up its result.
+
+If a friend's match ends where yours doesn't, your client gives no more inputs, and tells the others to do the same. It confirms the frames that everyone has already given inputs for, which may go beyond that friend's last, and has a result only if they hold its own winning goal. Then it cancels any later effects, starts no more, and finishes with that friend in `disagrees_with`.
+
+`receive` gives an error only if that packet or an earlier one was damaged. Carry on with the tick, since every client that stays finishes once sound packets flow again, within the limits on drops below. A damaged checksum is refused, and isn't taken for a disagreement.
 
 ## When a friend drops out
 
@@ -84,7 +88,7 @@ The limits:
 - It also waits for ever if those who stay give notice on different players, or if one of the last two leaves.
 - One dead link between two players drops nobody, so the world waits until it's mended. It also waits while two players hear nobody.
 - A friend whose packets take over 180 ticks, when the others' are quick, can be dropped at the start or after an outage.
-- A build from before drops plays along with the same checksums, but gives no notice. Only that player can then be dropped. The Rust client's packets have new fields.
+- A build from before drops plays along with the same checksums, but gives no notice. Only that player can then be dropped. The Rust client's packets have new fields, so friends need the same version of it.
 
 ## Blocking a shot
 
@@ -141,7 +145,7 @@ The proofs are about one build. They use its own code for running, for pushing a
 - **That different games get different checksums,** which a 64-bit hash makes only very likely.
 - **The Rust caller,** including when it gives notice, the inputs that it passes on, the kicks that it saves during a wait, its resending, its recovery from damaged packets, when it finishes and its last comparison of checksums, and the code that carries values to it.
 
-The tests compare sessions with a model that replays the whole match on each call, and the inputs with a plain list. [test/hosts.sh](test/hosts.sh) has Rust clients play whole matches, some with outages, drops and winning scores, and some with bits flipped in each field of their packets.
+The tests compare sessions with a model that replays the whole match on each call, and the inputs with a plain list. [test/hosts.sh](test/hosts.sh) has Rust clients play whole matches, some with outages, drops and winning scores, and some with bits flipped in each field of their packets. [hosts/rust/tests/rounds](hosts/rust/tests/rounds) draws 1,300 damaged matches, to test that everyone finishes, leaves no effect running and names just those whose games differ. It draws 800 more with outages, to test who is dropped, and that sound packets give no error.
 
 ## What's checked at run time
 
