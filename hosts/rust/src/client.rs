@@ -69,17 +69,13 @@ impl News {
         let ending = [self.last_frame, self.frame_limit]
             .into_iter()
             .flat_map(|frame| [usize::from(frame.is_some()), frame.unwrap_or(0)]);
-        let numbers = [
-            from,
-            self.tick,
-            self.frames_confirmed,
-            usize::from(self.is_deaf),
-        ]
-        .into_iter()
-        .chain(self.silent.map(usize::from))
-        .chain(self.first_missing)
-        .chain(notices)
-        .chain(ending);
+        let numbers = [from, self.tick, self.frames_confirmed]
+            .into_iter()
+            .chain(self.silent.map(usize::from))
+            .chain([usize::from(self.is_deaf)])
+            .chain(self.first_missing)
+            .chain(notices)
+            .chain(ending);
         digest(numbers.map(|number| number as u64))
     }
 }
@@ -92,13 +88,10 @@ fn checksum_digest(checksum: Option<Checksum>, from: usize) -> u64 {
     digest(numbers.chain([from as u64]))
 }
 
-/// Hashes numbers in the manner of FNV-1a.
+/// Hashes numbers, so that a change to any one of them always shows.
 fn digest(numbers: impl Iterator<Item = u64>) -> u64 {
-    numbers
-        .flat_map(u64::to_le_bytes)
-        .fold(0xcbf29ce484222325, |hash, byte| {
-            (hash ^ u64::from(byte)).wrapping_mul(0x100000001b3)
-        })
+    let mix = |bits: u64| (bits ^ (bits >> 32)).wrapping_mul(0x9e3779b97f4a7c15);
+    numbers.fold(0xcbf29ce484222325, |hash, number| mix(mix(hash ^ number)))
 }
 
 #[derive(Clone, Default)]
