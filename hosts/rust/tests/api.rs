@@ -157,6 +157,38 @@ fn a_notice_that_is_out_of_range_is_refused() {
 }
 
 #[test]
+fn a_refused_notice_says_why() {
+    let mut session = Session::new(3, 12).unwrap();
+    for frame in 0..20 {
+        for player in 0..3 {
+            session.add_input(&input(frame, player, 0)).unwrap();
+        }
+        session.advance().unwrap();
+    }
+
+    let mut check = |giver, leaver, frame, expected: &str| {
+        let notice = Notice {
+            giver,
+            leaver,
+            frame,
+        };
+        match session.add_notice(&notice) {
+            Ok(()) => assert_eq!("accepted", expected),
+            Err(error) => assert_eq!(error.to_string(), expected),
+        }
+    };
+    check(3, 3, 0, "that player isn't in this match");
+    check(1, 1, 0, "a player can't give notice about themselves");
+    check(0, 2, 10, "accepted");
+    let conflict = "that notice was already given with a different frame";
+    check(0, 2, 11, conflict);
+    let too_late = "player 2 would go out in frame 14, which is confirmed";
+    check(1, 2, 14, too_late);
+    check(1, 2, 20, "accepted");
+    assert_eq!(session.drop_frame(2).unwrap(), Some(20));
+}
+
+#[test]
 fn an_hour_of_a_leavers_inputs_is_kept_and_has_no_effect() {
     const MINUTE: usize = 60 * 60;
     const HOUR: usize = 60 * MINUTE;

@@ -2,7 +2,8 @@
 
 use std::collections::BTreeSet;
 
-use kickabout::{client::Packet, network::Conditions, Match, Rng};
+use kickabout::client::{Client, Packet};
+use kickabout::{network::Conditions, Match, Rng};
 use stet_rollback::{Checksum, Input};
 
 const SLOW: Conditions = Conditions {
@@ -278,4 +279,32 @@ fn a_packet_cannot_pass_on_the_inputs_of_someone_who_stays() {
     let answer = game.clients[0].receive(&packet);
     finish(&mut game, |_, _| {});
     assert!(answer.is_err() && really_differing(&game, 0).is_empty());
+}
+
+#[test]
+fn a_damaged_packet_gives_its_worst_error_and_is_used_only_if_its_sender_is_known() {
+    type Change = fn(&mut Packet);
+    let stranger: Change = |packet| packet.from = 3;
+    let misnamed: Change = |packet| packet.from = 2;
+    let no_inputs: Change = |packet| packet.inputs.clear();
+    let news: Change = |packet| packet.news.tick = 0;
+    let checksum: Change = |packet| packet.checksum = Some(Checksum { frame: 0, value: 0 });
+    let too_many: Change = |packet| packet.acknowledged = 5;
+
+    let check = |changes: &[Change], error: &str, acknowledged: usize| {
+        let [mut ours, mut theirs] = [0, 1].map(|seat| Client::new(seat, 3, 12).unwrap());
+        theirs.tick(0).unwrap();
+        let mut packet = theirs.packet_for(0).unwrap();
+        changes.iter().for_each(|change| change(&mut packet));
+        assert_eq!(ours.receive(&packet).unwrap_err().to_string(), error);
+        assert_eq!(ours.packet_for(1).unwrap().acknowledged, acknowledged);
+    };
+    check(&[stranger], "a packet came from a stranger", 0);
+    check(&[misnamed], "a packet has someone else's inputs", 0);
+    check(&[misnamed, no_inputs], "a packet's sender may be wrong", 0);
+    check(&[news], "a packet's news is damaged", 1);
+    check(&[checksum], "a packet's checksum is damaged", 1);
+    check(&[news, checksum], "a packet's sender may be wrong", 0);
+    let never_sent = "a packet acknowledges inputs that were never sent";
+    check(&[news, too_many], never_sent, 1);
 }

@@ -1,6 +1,7 @@
 //! Whole matches between clients.
 
-use kickabout::{client::Packet, network::Conditions, Match};
+use kickabout::client::{Client, Packet};
+use kickabout::{network::Conditions, Match};
 use stet_rollback::{Effect, Input, Team};
 
 const SLOW: Conditions = Conditions {
@@ -102,4 +103,20 @@ fn checksums_expose_an_input_that_was_damaged_on_its_way() {
     for client in &game.clients[1..] {
         assert_eq!(client.disagrees_with, [0].into());
     }
+}
+
+#[test]
+#[should_panic(expected = "index out of bounds")]
+fn a_client_whose_seat_is_not_in_the_match_panics_on_its_first_tick() {
+    _ = Client::new(2, 2, 12).unwrap().tick(0);
+}
+
+#[test]
+fn a_packet_for_our_own_seat_can_be_made_but_is_refused() {
+    let mut client = Client::new(0, 2, 12).unwrap();
+    client.tick(0).unwrap();
+    let packet = client.packet_for(0).unwrap();
+    assert_eq!((packet.inputs.len(), packet.acknowledged), (1, 1));
+    let error = client.receive(&packet).unwrap_err();
+    assert_eq!(error.to_string(), "a packet came from a stranger");
 }

@@ -179,3 +179,15 @@ fn a_client_has_not_finished_between_hearing_of_an_ending_and_comparing_it() {
     assert!(game.has_finished(1));
     assert_eq!(game.clients[1].disagrees_with, [0, 2].into());
 }
+
+#[test]
+fn a_friend_with_a_higher_winning_score_confirms_the_frames_that_both_gave_inputs_for() {
+    let mut game = Game::new(&[(100, Some(1)), (100, Some(2))]);
+    game.finish(&[0, 1], |_, _, _| true);
+    assert_eq!(last_frames(&game), [Some(94), None]);
+    let latest = &game.clients[1].latest;
+    assert_eq!(latest.frames_confirmed, 96);
+    assert_eq!(latest.checksum.unwrap().value, 12834344246813175378);
+    assert_eq!(game.clients[0].disagrees_with, [1].into());
+    assert_eq!(game.clients[1].disagrees_with, [0].into());
+}

@@ -1,6 +1,7 @@
 //! A match in which player 0 charges at the goal, and the others run out of the way.
 
-use std::{cmp::max_by_key, collections::BTreeMap};
+use std::cmp::max_by_key;
+use std::collections::{BTreeMap, BTreeSet};
 
 use kickabout::client::{Client, Packet};
 use kickabout::Rng;
@@ -29,6 +30,8 @@ pub struct Game {
     pub length: usize,
     pub delays: Delays,
     pub round: usize,
+    /// The seats of the clients that don't tick, send or receive.
+    pub stopped: BTreeSet<usize>,
     /// Every event that each client has reported.
     pub events: Vec<Vec<Event>>,
     /// The latest checksum to arrive unchanged, by its receiver and then its real sender.
@@ -50,6 +53,7 @@ impl Game {
             length: 3_600,
             delays: Box::new(|_, _| vec![1]),
             round: 0,
+            stopped: BTreeSet::new(),
             events: vec![Vec::new(); players.len()],
             checksums_heard: vec![vec![None; players.len()]; players.len()],
             errors: Vec::new(),
@@ -65,7 +69,7 @@ impl Game {
     pub fn deliver(&mut self, mut line: impl Line) {
         for (to, mut packet) in self.in_flight.remove(&self.round).unwrap_or_default() {
             let (from, checksum) = (packet.from, packet.checksum);
-            if !line(self.round, to, &mut packet) {
+            if self.stopped.contains(&to) || !line(self.round, to, &mut packet) {
                 continue;
             }
             if let Err(error) = self.clients[to].receive(&packet) {
@@ -82,6 +86,9 @@ impl Game {
     pub fn tick_and_send(&mut self) {
         let players = self.clients.len();
         for (seat, client) in self.clients.iter_mut().enumerate() {
+            if self.stopped.contains(&seat) {
+                continue;
+            }
             if client.latest.frames_played >= self.length {
                 client.settle().unwrap();
             } else if seat == 0 {

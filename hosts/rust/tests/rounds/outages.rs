@@ -208,3 +208,36 @@ fn two_outages_for_everyone_in_a_row_do_not_drop_a_friend_on_a_slow_link() {
         |round, _, _| !matches!(round, 600..900 | 910..1_200),
     );
 }
+
+#[test]
+fn a_friend_who_starts_more_than_180_ticks_late_is_dropped_at_frame_0() {
+    let starting_in = |round| {
+        let mut game = Game::new(&[(12, None); 3]);
+        game.stopped.insert(2);
+        game.play_until(round, |_, _, _| true);
+        game.stopped.clear();
+        game
+    };
+    let checksum = finish_with(&mut starting_in(180), &[0, 1, 2], |_, _, _| true);
+    assert_eq!(checksum, 1996570056116229014);
+
+    let mut game = starting_in(181);
+    let checksum = finish_with(&mut game, &[0, 1], |_, _, _| true);
+    assert_eq!(checksum, 12550955831374865667);
+    for client in &game.clients {
+        assert_eq!(client.drop_frame(2), Some(0));
+    }
+}
+
+#[test]
+fn a_friend_who_never_hears_again_goes_on_waiting_after_their_drop() {
+    let mut game = Game::new(&[(12, None); 3]);
+    let checksum = finish_with(&mut game, &[0, 1], |round, to, _| round < 600 || to != 2);
+    assert_eq!(checksum, 6491199439038132741);
+    assert_eq!(game.clients[0].drop_frame(2), Some(612));
+
+    game.play_until(20_000, |_, to, _| to != 2);
+    assert_eq!(game.clients[2].latest.frames_confirmed, 599);
+    assert_eq!(game.clients[2].latest.waiting_for, [0, 1]);
+    assert!(!game.has_finished(2));
+}
