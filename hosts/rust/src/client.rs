@@ -1,12 +1,16 @@
 //! One player's end of a match. This is the part that a real client would copy.
 
+mod packet;
+
 use std::collections::BTreeSet;
 use stet_rollback::{
     stet::Error::Failed, BadNotice, Checksum, Effect, Event, Input, Notice, Session, Status,
-    Update, Verdict, BUTTON_KICK, MAX_PLAYERS,
+    Update, Verdict, BUTTON_KICK,
 };
 
 use crate::Result;
+use packet::Soundness;
+pub use packet::{News, Packet};
 
 /// A player is dropped once all the others have heard nothing from them for this many ticks, or
 /// only that they're deaf. A player is deaf once they've heard nobody for as long.
@@ -14,85 +18,6 @@ const PATIENCE: usize = 180;
 
 /// A friend is in touch while the gaps between their packets are no more than this many ticks.
 const LONGEST_GAP: usize = 30;
-
-/// What one client sends another on each tick. It may be lost, repeated, overtaken or damaged.
-#[derive(Clone)]
-pub struct Packet {
-    pub from: usize,
-    /// All of the sender's inputs that the receiver hasn't acknowledged.
-    pub inputs: Vec<Input>,
-    /// The sender has the receiver's inputs for every frame before this one.
-    pub acknowledged: usize,
-    pub checksum: Option<Checksum>,
-    /// A damaged checksum could pass for the last one, or be for a frame that never comes.
-    pub checksum_digest: u64,
-    pub news: News,
-    /// A notice can't be taken back, so one that was damaged could stop the match for good.
-    pub news_digest: u64,
-    /// Dropped players' inputs, which the receiver needs and hasn't acknowledged.
-    pub passed_on: Vec<Input>,
-}
-
-/// What a client tells the others so that they can drop a player, or stop waiting for one.
-#[derive(Clone, Default)]
-pub struct News {
-    /// The sender's tick, so that news that was overtaken can be told from the latest.
-    pub tick: usize,
-    /// The players whom the sender has stopped hearing from, or who have long been deaf.
-    pub silent: [bool; MAX_PLAYERS as usize],
-    /// The sender has long heard nobody who stays.
-    pub is_deaf: bool,
-    /// The first frame for which the sender lacks each player's input.
-    pub first_missing: [usize; MAX_PLAYERS as usize],
-    /// Every notice that the sender has, in the order that it took them.
-    pub notices: Vec<Notice>,
-    pub frames_confirmed: usize,
-    /// The frame of the winning goal, if the sender has confirmed one.
-    pub last_frame: Option<usize>,
-    /// If the sender will give no more inputs, the most frames that anyone's match should have.
-    pub frame_limit: Option<usize>,
-}
-
-impl News {
-    /// Says that the sender has confirmed the last frame of a match that was won or cut short.
-    fn is_over(&self) -> bool {
-        let is_reached = |limit| self.frames_confirmed >= limit;
-        self.last_frame.is_some() || self.frame_limit.is_some_and(is_reached)
-    }
-
-    /// Hashes the news and its sender.
-    fn digest(&self, from: usize) -> u64 {
-        let notices = self
-            .notices
-            .iter()
-            .flat_map(|notice| [notice.giver as usize, notice.leaver as usize, notice.frame]);
-        let ending = [self.last_frame, self.frame_limit]
-            .into_iter()
-            .flat_map(|frame| [usize::from(frame.is_some()), frame.unwrap_or(0)]);
-        let numbers = [from, self.tick, self.frames_confirmed]
-            .into_iter()
-            .chain(self.silent.map(usize::from))
-            .chain([usize::from(self.is_deaf)])
-            .chain(self.first_missing)
-            .chain(notices)
-            .chain(ending);
-        digest(numbers.map(|number| number as u64))
-    }
-}
-
-/// Hashes a checksum and its sender.
-fn checksum_digest(checksum: Option<Checksum>, from: usize) -> u64 {
-    let numbers = checksum
-        .iter()
-        .flat_map(|sum| [sum.frame as u64, sum.value]);
-    digest(numbers.chain([from as u64]))
-}
-
-/// Hashes numbers, so that a change to any one of them always shows.
-fn digest(numbers: impl Iterator<Item = u64>) -> u64 {
-    let mix = |bits: u64| (bits ^ (bits >> 32)).wrapping_mul(0x9e3779b97f4a7c15);
-    numbers.fold(0xcbf29ce484222325, |hash, number| mix(mix(hash ^ number)))
-}
 
 #[derive(Clone, Default)]
 struct Friend {
@@ -111,6 +36,36 @@ struct Friend {
     /// The same, for their first news of being deaf, if they still are.
     deaf_at: Option<usize>,
     drop_frame: Option<usize>,
+}
+
+impl Friend {
+    fn hear(&mut self, now: usize) {
+        if now - self.heard_at > LONGEST_GAP {
+            self.back_at = now;
+        }
+        self.heard_at = now;
+    }
+
+    fn take_acknowledgment(&mut self, acknowledged: usize, sent: usize) -> Result<()> {
+        // This may go back, which costs a resend, and undoes one that was too high.
+        self.acknowledged = acknowledged.min(sent);
+        if acknowledged > sent {
+            return Err("a packet acknowledges inputs that were never sent".into());
+        }
+        Ok(())
+    }
+
+    fn take_checksum(&mut self, checksum: Option<Checksum>, sound: Soundness) -> Result<()> {
+        if checksum.is_some() && !sound.checksum {
+            return Err("a packet's checksum is damaged".into());
+        }
+        // A checksum needs its news, which says whether the sender's match ended there.
+        if sound.news {
+            // The older one is kept, since a friend's newest might always be ahead of us.
+            self.unchecked = self.unchecked.or(checksum);
+        }
+        Ok(())
+    }
 }
 
 pub struct Client {
@@ -248,8 +203,8 @@ impl Client {
             acknowledged: self.session.first_missing(friend as i64)?,
             checksum: None,
             checksum_digest: 0,
-            news_digest: news.digest(self.seat),
             news,
+            news_digest: 0,
             passed_on: Vec::new(),
         };
         // Someone who has been dropped only needs to hear of it.
@@ -259,7 +214,7 @@ impl Client {
             packet.checksum = self.latest.checksum;
             packet.passed_on = self.inputs_to_pass_on(friend)?;
         }
-        packet.checksum_digest = checksum_digest(packet.checksum, self.seat);
+        packet.seal();
         Ok(packet)
     }
 
@@ -268,61 +223,32 @@ impl Client {
         if self.is_dropped() {
             return Ok(());
         }
-        let friend = self
-            .friends
-            .get_mut(packet.from)
-            .filter(|_| packet.from != self.seat)
-            .ok_or("a packet came from a stranger")?;
-        if packet
-            .inputs
-            .iter()
-            .any(|input| input.player != packet.from as i64)
-        {
-            return Err("a packet has someone else's inputs".into());
-        }
-        // Either digest shows who sent it.
-        let has_sound_news = packet.news.digest(packet.from) == packet.news_digest;
-        let has_sound_checksum =
-            checksum_digest(packet.checksum, packet.from) == packet.checksum_digest;
-        if !has_sound_news && !has_sound_checksum {
-            return Err("a packet's sender may be wrong".into());
-        }
-
+        let sound = packet.check(self.seat, self.friends.len())?;
+        let friend = &mut self.friends[packet.from];
         if friend.drop_frame.is_some() {
             return Ok(());
         }
-        if self.ticks - friend.heard_at > LONGEST_GAP {
-            friend.back_at = self.ticks;
-        }
-        friend.heard_at = self.ticks;
+        friend.hear(self.ticks);
 
         // A friend who took a wrong input may repeat a bad part in every packet, until the other
-        // parts get through. So those are used first, and the errors come afterward.
-        let sent = self.own_inputs.len();
-        // This may go back, which costs a resend, and undoes one that was too high.
-        friend.acknowledged = packet.acknowledged.min(sent);
-        // A checksum needs its news, which says whether the sender's match ended there.
-        if has_sound_checksum && has_sound_news {
-            // The older one is kept, since a friend's newest might always be ahead of us.
-            friend.unchecked = friend.unchecked.or(packet.checksum);
-        }
-        let news = if has_sound_news {
-            self.take_news(packet)
-        } else {
-            Err("a packet's news is damaged".into())
-        };
+        // parts get through. So every part is tried, and only then is the worst error reported.
+        let acknowledged = friend.take_acknowledgment(packet.acknowledged, self.own_inputs.len());
+        let checksum = friend.take_checksum(packet.checksum, sound);
+        let news = self.take_news(packet, sound);
         let passed_on = self.take_passed_on(&packet.passed_on);
-        for input in &packet.inputs {
+        let inputs = self.take_inputs(&packet.inputs);
+        inputs
+            .and(acknowledged)
+            .and(checksum)
+            .and(news)
+            .and(passed_on)
+    }
+
+    fn take_inputs(&mut self, inputs: &[Input]) -> Result<()> {
+        for input in inputs {
             self.session.add_input(input)?;
         }
-
-        if packet.acknowledged > sent {
-            return Err("a packet acknowledges inputs that were never sent".into());
-        }
-        if packet.checksum.is_some() && !has_sound_checksum {
-            return Err("a packet's checksum is damaged".into());
-        }
-        news.and(passed_on)
+        Ok(())
     }
 
     /// Returns the frame of the winning goal, once that's confirmed.
@@ -442,7 +368,10 @@ impl Client {
         Ok(news)
     }
 
-    fn take_news(&mut self, packet: &Packet) -> Result<()> {
+    fn take_news(&mut self, packet: &Packet, sound: Soundness) -> Result<()> {
+        if !sound.news {
+            return Err("a packet's news is damaged".into());
+        }
         let friend = &mut self.friends[packet.from];
         if packet.news.tick >= friend.news.tick {
             friend.news.clone_from(&packet.news);
