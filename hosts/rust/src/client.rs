@@ -5,7 +5,7 @@ mod packet;
 use std::collections::BTreeSet;
 use stet_rollback::{
     stet::Error::Failed, BadNotice, Checksum, Effect, Event, Input, Notice, Session, Status,
-    Update, Verdict, BUTTON_KICK,
+    Update, Verdict, BUTTON_KICK, MAX_PLAYERS,
 };
 
 use crate::Result;
@@ -19,8 +19,11 @@ const PATIENCE: usize = 180;
 /// A friend is in touch while the gaps between their packets are no more than this many ticks.
 const LONGEST_GAP: usize = 30;
 
-#[derive(Clone, Default)]
+/// What we know of another player who hasn't been dropped.
+#[derive(Default)]
 struct Friend {
+    seat: usize,
+    /// They have our inputs for every frame before this one.
     acknowledged: usize,
     /// Their checksum of a frame that we may not have confirmed yet.
     unchecked: Option<Checksum>,
@@ -35,10 +38,16 @@ struct Friend {
     back_at: usize,
     /// The same, for their first news of being deaf, if they still are.
     deaf_at: Option<usize>,
-    drop_frame: Option<usize>,
 }
 
 impl Friend {
+    fn new(seat: usize) -> Friend {
+        Friend {
+            seat,
+            ..Friend::default()
+        }
+    }
+
     fn hear(&mut self, now: usize) {
         if now - self.heard_at > LONGEST_GAP {
             self.back_at = now;
@@ -51,6 +60,17 @@ impl Friend {
         self.acknowledged = acknowledged.min(sent);
         if acknowledged > sent {
             return Err("a packet acknowledges inputs that were never sent".into());
+        }
+        Ok(())
+    }
+
+    fn take_news(&mut self, news: &News, sound: Soundness, now: usize) -> Result<()> {
+        if !sound.news {
+            return Err("a packet's news is damaged".into());
+        }
+        if news.tick >= self.news.tick {
+            self.news.clone_from(news);
+            self.deaf_at = news.is_deaf.then_some(self.deaf_at.unwrap_or(now));
         }
         Ok(())
     }
@@ -74,7 +94,10 @@ pub struct Client {
     own_inputs: Vec<Input>,
     /// `BUTTON_KICK` if it was held during a wait, until the next frame takes it. Otherwise 0.
     unused_kick: u8,
+    /// The other players, by seat. One who's dropped is removed.
     friends: Vec<Friend>,
+    /// The drop frame of each player in the match, including us.
+    drop_frames: Vec<Option<usize>>,
     ticks: usize,
     notices: Vec<Notice>,
     /// If a friend's match has ended without ours, how many frames ours will have. It may yet fall.
@@ -104,13 +127,15 @@ impl Client {
     }
 
     fn start(seat: usize, players: usize, mut session: Session) -> Result<Client> {
+        let others = (0..players).filter(|&other| other != seat);
         Ok(Client {
             seat,
             latest: session.settle()?,
             session,
             own_inputs: Vec::new(),
             unused_kick: 0,
-            friends: vec![Friend::default(); players],
+            friends: others.map(Friend::new).collect(),
+            drop_frames: vec![None; players],
             ticks: 0,
             notices: Vec::new(),
             cut_short_at: None,
@@ -181,12 +206,12 @@ impl Client {
         } else {
             self.latest.frames_confirmed >= length
         };
-        has_ended && (self.is_dropped() || self.staying().all(|(_, friend)| is_compared(friend)))
+        has_ended && (self.is_dropped() || self.friends.iter().all(is_compared))
     }
 
     /// Returns the first frame that's played without this player, if they've been dropped.
     pub fn drop_frame(&self, seat: usize) -> Option<usize> {
-        self.friends[seat].drop_frame
+        self.drop_frames[seat]
     }
 
     /// Says whether we've heard that the others dropped us. There's no way back, and whatever we
@@ -208,11 +233,14 @@ impl Client {
             passed_on: Vec::new(),
         };
         // Someone who has been dropped only needs to hear of it.
-        let friend = &self.friends[friend];
-        if friend.drop_frame.is_none() {
-            packet.inputs = self.own_inputs[friend.acknowledged..].to_vec();
+        if self.drop_frame(friend).is_none() {
+            // Our own seat has no `Friend`, and counts as having nothing.
+            let friend = self.friends.iter().find(|other| other.seat == friend);
+            let acknowledged = friend.map_or(0, |friend| friend.acknowledged);
+            let first_missing = friend.map(|friend| friend.news.first_missing);
+            packet.inputs = self.own_inputs[acknowledged..].to_vec();
             packet.checksum = self.latest.checksum;
-            packet.passed_on = self.inputs_to_pass_on(friend)?;
+            packet.passed_on = self.inputs_to_pass_on(&first_missing.unwrap_or_default())?;
         }
         packet.seal();
         Ok(packet)
@@ -223,18 +251,20 @@ impl Client {
         if self.is_dropped() {
             return Ok(());
         }
-        let sound = packet.check(self.seat, self.friends.len())?;
-        let friend = &mut self.friends[packet.from];
-        if friend.drop_frame.is_some() {
-            return Ok(());
-        }
+        let sound = packet.check(self.seat, self.drop_frames.len())?;
+        let is_sender = |friend: &&mut Friend| friend.seat == packet.from;
+        let Some(friend) = self.friends.iter_mut().find(is_sender) else {
+            return Ok(()); // They've been dropped.
+        };
         friend.hear(self.ticks);
 
         // A friend who took a wrong input may repeat a bad part in every packet, until the other
         // parts get through. So every part is tried, and only then is the worst error reported.
         let acknowledged = friend.take_acknowledgment(packet.acknowledged, self.own_inputs.len());
         let checksum = friend.take_checksum(packet.checksum, sound);
-        let news = self.take_news(packet, sound);
+        let news = friend
+            .take_news(&packet.news, sound, self.ticks)
+            .and_then(|()| self.take_notices(&packet.news.notices));
         let passed_on = self.take_passed_on(&packet.passed_on);
         let inputs = self.take_inputs(&packet.inputs);
         inputs
@@ -265,21 +295,15 @@ impl Client {
         self.latest.outcome.is_some() || self.is_cut_short_by(self.latest.frames_confirmed)
     }
 
-    /// Returns the friends who haven't been dropped, with their seats.
-    fn staying(&self) -> impl Iterator<Item = (usize, &Friend)> {
-        let friends = self.friends.iter().enumerate();
-        friends.filter(|(seat, friend)| *seat != self.seat && friend.drop_frame.is_none())
-    }
-
     /// Says that we've long heard nothing from this player, though we do hear the others. After an
     /// outage that cut everyone off, whoever came back a moment late would otherwise be dropped.
     ///
     /// News that they're deaf counts as nothing. We don't act on it at once, since after such an
     /// outage it keeps coming from a friend on a slow link, who can hear again.
     fn is_silent(&self, leaver: usize) -> bool {
-        self.staying().all(|(seat, friend)| {
+        self.friends.iter().all(|friend| {
             let gap = self.ticks - friend.heard_at;
-            if seat == leaver {
+            if friend.seat == leaver {
                 gap > PATIENCE || friend.deaf_at.is_some_and(|at| self.ticks - at > PATIENCE)
             } else {
                 gap <= LONGEST_GAP && self.ticks - friend.back_at > LONGEST_GAP
@@ -288,20 +312,21 @@ impl Client {
     }
 
     fn has_heard_nobody_for(&self, ticks: usize) -> bool {
-        self.staying()
-            .all(|(_, friend)| self.ticks - friend.heard_at > ticks)
+        self.friends
+            .iter()
+            .all(|friend| self.ticks - friend.heard_at > ticks)
     }
 
     fn should_give_up_on(&self, leaver: usize) -> bool {
-        let others = || self.staying().filter(|(seat, _)| *seat != leaver);
+        let others = || self.friends.iter().filter(|friend| friend.seat != leaver);
         let has_given_notice = |giver: usize| {
             let players = (giver as i64, leaver as i64);
             self.notices
                 .iter()
                 .any(|notice| (notice.giver, notice.leaver) == players)
         };
-        others().any(|(seat, _)| has_given_notice(seat))
-            || self.is_silent(leaver) && others().all(|(_, friend)| friend.news.silent[leaver])
+        others().any(|friend| has_given_notice(friend.seat))
+            || self.is_silent(leaver) && others().all(|friend| friend.news.silent[leaver])
     }
 
     fn watch_for_a_leaver(&mut self) -> Result<()> {
@@ -312,16 +337,21 @@ impl Client {
                 friend.deaf_at = None;
             }
         }
-        let Some((leaver, _)) = self
-            .staying()
-            .find(|(seat, _)| self.should_give_up_on(*seat))
-        else {
+        let mut seats = self.friends.iter().map(|friend| friend.seat);
+        let Some(leaver) = seats.find(|&seat| self.should_give_up_on(seat)) else {
             return Ok(());
         };
         match self.session.give_notice(self.seat as i64, leaver as i64) {
             Err(Failed(BadNotice::OneAtATime | BadNotice::OnlyTwoLeft)) => Ok(()),
             notice => self.take_notice(notice?),
         }
+    }
+
+    fn take_notices(&mut self, notices: &[Notice]) -> Result<()> {
+        for &notice in notices {
+            self.take_notice(notice)?;
+        }
+        Ok(())
     }
 
     fn take_notice(&mut self, notice: Notice) -> Result<()> {
@@ -331,7 +361,7 @@ impl Client {
         match self.session.add_notice(&notice) {
             // We went on hearing the others, and confirmed frames that they play without us.
             Err(Failed(BadNotice::TooLate(drop))) if drop.player == self.seat as i64 => {
-                self.friends[self.seat].drop_frame = Some(drop.frame);
+                self.drop_frames[self.seat] = Some(drop.frame);
                 self.latest.outcome = None;
                 // A friend needs it to accept the inputs that we now pass on.
                 self.notices.push(notice);
@@ -340,9 +370,12 @@ impl Client {
             added => added?,
         }
         self.notices.push(notice);
-        for (friend, seat) in self.friends.iter_mut().zip(0..) {
-            friend.drop_frame = self.session.drop_frame(seat)?;
+        for (drop_frame, seat) in self.drop_frames.iter_mut().zip(0..) {
+            *drop_frame = self.session.drop_frame(seat)?;
         }
+        // This also forgets a leaver's checksums, which may be of frames with themselves in.
+        self.friends
+            .retain(|friend| self.drop_frames[friend.seat].is_none());
         Ok(())
     }
 
@@ -359,38 +392,26 @@ impl Client {
             },
             ..News::default()
         };
-        for (seat, _) in self.staying() {
-            news.silent[seat] = self.is_silent(seat);
+        for friend in &self.friends {
+            news.silent[friend.seat] = self.is_silent(friend.seat);
         }
-        for seat in 0..self.friends.len() {
+        for seat in 0..self.drop_frames.len() {
             news.first_missing[seat] = self.session.first_missing(seat as i64)?;
         }
         Ok(news)
     }
 
-    fn take_news(&mut self, packet: &Packet, sound: Soundness) -> Result<()> {
-        if !sound.news {
-            return Err("a packet's news is damaged".into());
-        }
-        let friend = &mut self.friends[packet.from];
-        if packet.news.tick >= friend.news.tick {
-            friend.news.clone_from(&packet.news);
-            let since = friend.deaf_at.unwrap_or(self.ticks);
-            friend.deaf_at = packet.news.is_deaf.then_some(since);
-        }
-        for &notice in &packet.news.notices {
-            self.take_notice(notice)?;
-        }
-        Ok(())
-    }
-
-    fn inputs_to_pass_on(&self, friend: &Friend) -> Result<Vec<Input>> {
+    /// Returns the leavers' inputs that a friend needs, given the first that they lack of each.
+    fn inputs_to_pass_on(
+        &self,
+        first_missing: &[usize; MAX_PLAYERS as usize],
+    ) -> Result<Vec<Input>> {
         let mut inputs = Vec::new();
-        for (seat, leaver) in self.friends.iter().enumerate() {
-            let Some(drop_frame) = leaver.drop_frame else {
+        for (seat, &drop_frame) in self.drop_frames.iter().enumerate() {
+            let Some(drop_frame) = drop_frame else {
                 continue;
             };
-            for frame in friend.news.first_missing[seat]..drop_frame {
+            for frame in first_missing[seat]..drop_frame {
                 match self.session.input(frame, seat as i64)? {
                     Some(input) => inputs.push(input),
                     None => break,
@@ -444,15 +465,12 @@ impl Client {
     fn compare_endings(&mut self) {
         let (confirmed, last_frame) = (self.latest.frames_confirmed, self.last_frame());
         let is_over = self.is_over();
-        for (seat, friend) in self.friends.iter_mut().enumerate() {
-            if seat == self.seat || friend.drop_frame.is_some() {
-                continue;
-            }
+        for friend in &mut self.friends {
             let news = &friend.news;
             let can_tell = news.is_over() && news.frames_confirmed <= confirmed
                 || is_over && confirmed <= news.frames_confirmed;
             if can_tell && (news.frames_confirmed, news.last_frame) != (confirmed, last_frame) {
-                self.disagrees_with.insert(seat);
+                self.disagrees_with.insert(friend.seat);
             }
             friend.frames_in_all = news.is_over().then_some(news.frames_confirmed);
         }
@@ -467,9 +485,10 @@ impl Client {
         // Until we've confirmed a friend's last frame, ours may end there too.
         let may_be_ours = |last| last >= self.latest.frames_confirmed;
         let lowest = self
-            .staying()
-            .filter(|(_, friend)| !friend.news.last_frame.is_some_and(may_be_ours))
-            .filter_map(|(_, friend)| friend.news.frame_limit)
+            .friends
+            .iter()
+            .filter(|friend| !friend.news.last_frame.is_some_and(may_be_ours))
+            .filter_map(|friend| friend.news.frame_limit)
             .min();
         if let Some(theirs) = lowest {
             let ours = self.cut_short_at.unwrap_or(self.own_inputs.len());
@@ -479,9 +498,8 @@ impl Client {
 
     fn compare_checksums(&mut self) -> Result<()> {
         let is_over = self.is_over();
-        for (seat, friend) in self.friends.iter_mut().enumerate() {
-            // A leaver may have confirmed frames with themselves in, which we play without them.
-            let (Some(checksum), None) = (friend.unchecked.take(), friend.drop_frame) else {
+        for friend in &mut self.friends {
+            let Some(checksum) = friend.unchecked.take() else {
                 continue;
             };
             match self.session.compare(&checksum)? {
@@ -491,7 +509,9 @@ impl Client {
                     continue;
                 }
                 // The session doesn't know when a match has been cut short.
-                Verdict::Disagrees | Verdict::TooSoon => _ = self.disagrees_with.insert(seat),
+                Verdict::Disagrees | Verdict::TooSoon => {
+                    _ = self.disagrees_with.insert(friend.seat)
+                }
             }
             friend.frames_compared = friend.frames_compared.max(checksum.frame + 1);
         }
