@@ -1,23 +1,18 @@
 //! One player's end of a match. This is the part that a real client would copy.
 
+mod drops;
 mod packet;
+mod silence;
 
 use std::collections::BTreeSet;
 use stet_rollback::{
-    stet::Error::Failed, BadNotice, Checksum, Effect, Event, Input, Notice, Session, Status,
-    Update, Verdict, BUTTON_KICK, MAX_PLAYERS,
+    Checksum, Effect, Event, Input, Notice, Session, Status, Update, Verdict, BUTTON_KICK,
 };
 
 use crate::Result;
 use packet::Soundness;
 pub use packet::{News, Packet};
-
-/// A player is dropped once all the others have heard nothing from them for this many ticks, or
-/// only that they're deaf. A player is deaf once they've heard nobody for as long.
-const PATIENCE: usize = 180;
-
-/// A friend is in touch while the gaps between their packets are no more than this many ticks.
-const LONGEST_GAP: usize = 30;
+use silence::Contact;
 
 /// What we know of another player who hasn't been dropped.
 #[derive(Default)]
@@ -32,12 +27,7 @@ struct Friend {
     /// How many frames their match had, if it was won or cut short and we've compared endings since.
     frames_in_all: Option<usize>,
     news: News,
-    /// How many ticks we had run when we last heard from them.
-    heard_at: usize,
-    /// The same, for their first packet after a long gap.
-    back_at: usize,
-    /// The same, for their first news of being deaf, if they still are.
-    deaf_at: Option<usize>,
+    contact: Contact,
 }
 
 impl Friend {
@@ -46,13 +36,6 @@ impl Friend {
             seat,
             ..Friend::default()
         }
-    }
-
-    fn hear(&mut self, now: usize) {
-        if now - self.heard_at > LONGEST_GAP {
-            self.back_at = now;
-        }
-        self.heard_at = now;
     }
 
     fn take_acknowledgment(&mut self, acknowledged: usize, sent: usize) -> Result<()> {
@@ -70,7 +53,7 @@ impl Friend {
         }
         if news.tick >= self.news.tick {
             self.news.clone_from(news);
-            self.deaf_at = news.is_deaf.then_some(self.deaf_at.unwrap_or(now));
+            self.contact.note_deafness(news.is_deaf, now);
         }
         Ok(())
     }
@@ -154,7 +137,8 @@ impl Client {
         {
             return self.settle();
         }
-        self.watch_for_a_leaver()?;
+        self.run_clock();
+        self.give_any_notice()?;
 
         // After a wait, this frame's input has already been sent, and mustn't change.
         let frame = self.session.frames_played()?;
@@ -182,7 +166,8 @@ impl Client {
             self.stand_down();
             return Ok(());
         }
-        self.watch_for_a_leaver()?;
+        self.run_clock();
+        self.give_any_notice()?;
         if self.is_over() {
             self.stand_down();
         } else {
@@ -207,17 +192,6 @@ impl Client {
             self.latest.frames_confirmed >= length
         };
         has_ended && (self.is_dropped() || self.friends.iter().all(is_compared))
-    }
-
-    /// Returns the first frame that's played without this player, if they've been dropped.
-    pub fn drop_frame(&self, seat: usize) -> Option<usize> {
-        self.drop_frames[seat]
-    }
-
-    /// Says whether we've heard that the others dropped us. There's no way back, and whatever we
-    /// confirmed from our `drop_frame` on is void. A result that came of it is taken away.
-    pub fn is_dropped(&self) -> bool {
-        self.drop_frame(self.seat).is_some()
     }
 
     pub fn packet_for(&self, friend: usize) -> Result<Packet> {
@@ -256,7 +230,7 @@ impl Client {
         let Some(friend) = self.friends.iter_mut().find(is_sender) else {
             return Ok(()); // They've been dropped.
         };
-        friend.hear(self.ticks);
+        friend.contact.note_packet(self.ticks);
 
         // A friend who took a wrong input may repeat a bad part in every packet, until the other
         // parts get through. So every part is tried, and only then is the worst error reported.
@@ -295,94 +269,10 @@ impl Client {
         self.latest.outcome.is_some() || self.is_cut_short_by(self.latest.frames_confirmed)
     }
 
-    /// Says that we've long heard nothing from this player, though we do hear the others. After an
-    /// outage that cut everyone off, whoever came back a moment late would otherwise be dropped.
-    ///
-    /// News that they're deaf counts as nothing. We don't act on it at once, since after such an
-    /// outage it keeps coming from a friend on a slow link, who can hear again.
-    fn is_silent(&self, leaver: usize) -> bool {
-        self.friends.iter().all(|friend| {
-            let gap = self.ticks - friend.heard_at;
-            if friend.seat == leaver {
-                gap > PATIENCE || friend.deaf_at.is_some_and(|at| self.ticks - at > PATIENCE)
-            } else {
-                gap <= LONGEST_GAP && self.ticks - friend.back_at > LONGEST_GAP
-            }
-        })
-    }
-
-    fn has_heard_nobody_for(&self, ticks: usize) -> bool {
-        self.friends
-            .iter()
-            .all(|friend| self.ticks - friend.heard_at > ticks)
-    }
-
-    fn should_give_up_on(&self, leaver: usize) -> bool {
-        let others = || self.friends.iter().filter(|friend| friend.seat != leaver);
-        let has_given_notice = |giver: usize| {
-            let players = (giver as i64, leaver as i64);
-            self.notices
-                .iter()
-                .any(|notice| (notice.giver, notice.leaver) == players)
-        };
-        others().any(|friend| has_given_notice(friend.seat))
-            || self.is_silent(leaver) && others().all(|friend| friend.news.silent[leaver])
-    }
-
-    fn watch_for_a_leaver(&mut self) -> Result<()> {
-        self.ticks += 1;
-        // While we're cut off ourselves, a friend may hear again without our knowing.
-        if self.has_heard_nobody_for(LONGEST_GAP) {
-            for friend in &mut self.friends {
-                friend.deaf_at = None;
-            }
-        }
-        let mut seats = self.friends.iter().map(|friend| friend.seat);
-        let Some(leaver) = seats.find(|&seat| self.should_give_up_on(seat)) else {
-            return Ok(());
-        };
-        match self.session.give_notice(self.seat as i64, leaver as i64) {
-            Err(Failed(BadNotice::OneAtATime | BadNotice::OnlyTwoLeft)) => Ok(()),
-            notice => self.take_notice(notice?),
-        }
-    }
-
-    fn take_notices(&mut self, notices: &[Notice]) -> Result<()> {
-        for &notice in notices {
-            self.take_notice(notice)?;
-        }
-        Ok(())
-    }
-
-    fn take_notice(&mut self, notice: Notice) -> Result<()> {
-        if self.is_dropped() || self.notices.contains(&notice) {
-            return Ok(());
-        }
-        match self.session.add_notice(&notice) {
-            // We went on hearing the others, and confirmed frames that they play without us.
-            Err(Failed(BadNotice::TooLate(drop))) if drop.player == self.seat as i64 => {
-                self.drop_frames[self.seat] = Some(drop.frame);
-                self.latest.outcome = None;
-                // A friend needs it to accept the inputs that we now pass on.
-                self.notices.push(notice);
-                return Ok(());
-            }
-            added => added?,
-        }
-        self.notices.push(notice);
-        for (drop_frame, seat) in self.drop_frames.iter_mut().zip(0..) {
-            *drop_frame = self.session.drop_frame(seat)?;
-        }
-        // This also forgets a leaver's checksums, which may be of frames with themselves in.
-        self.friends
-            .retain(|friend| self.drop_frames[friend.seat].is_none());
-        Ok(())
-    }
-
     fn news(&self) -> Result<News> {
         let mut news = News {
             tick: self.ticks,
-            is_deaf: self.has_heard_nobody_for(PATIENCE),
+            is_deaf: self.is_deaf(),
             notices: self.notices.clone(),
             frames_confirmed: self.latest.frames_confirmed,
             last_frame: self.last_frame(),
@@ -399,38 +289,6 @@ impl Client {
             news.first_missing[seat] = self.session.first_missing(seat as i64)?;
         }
         Ok(news)
-    }
-
-    /// Returns the leavers' inputs that a friend needs, given the first that they lack of each.
-    fn inputs_to_pass_on(
-        &self,
-        first_missing: &[usize; MAX_PLAYERS as usize],
-    ) -> Result<Vec<Input>> {
-        let mut inputs = Vec::new();
-        for (seat, &drop_frame) in self.drop_frames.iter().enumerate() {
-            let Some(drop_frame) = drop_frame else {
-                continue;
-            };
-            for frame in first_missing[seat]..drop_frame {
-                match self.session.input(frame, seat as i64)? {
-                    Some(input) => inputs.push(input),
-                    None => break,
-                }
-            }
-        }
-        Ok(inputs)
-    }
-
-    /// The packet's own notices have been taken first, so we know of any drop that its sender does.
-    fn take_passed_on(&mut self, inputs: &[Input]) -> Result<()> {
-        for input in inputs {
-            let drop_frame = self.session.drop_frame(input.player)?;
-            if drop_frame.is_none_or(|frame| input.frame >= frame) {
-                return Err("a packet passes on an input that no drop needs".into());
-            }
-            self.session.add_input(input)?;
-        }
-        Ok(())
     }
 
     /// Cancels the effects that are running, since their frames will never be confirmed.
