@@ -1,15 +1,16 @@
 //! One player's end of a match. This is the part that a real client would copy.
 
+mod comparison;
 mod drops;
+mod endings;
 mod packet;
 mod silence;
 
 use std::collections::BTreeSet;
-use stet_rollback::{
-    Checksum, Effect, Event, Input, Notice, Session, Status, Update, Verdict, BUTTON_KICK,
-};
+use stet_rollback::{Checksum, Effect, Event, Input, Notice, Session, Status, Update, BUTTON_KICK};
 
 use crate::Result;
+use comparison::Comparison;
 use packet::Soundness;
 pub use packet::{News, Packet};
 use silence::Contact;
@@ -20,14 +21,9 @@ struct Friend {
     seat: usize,
     /// They have our inputs for every frame before this one.
     acknowledged: usize,
-    /// Their checksum of a frame that we may not have confirmed yet.
-    unchecked: Option<Checksum>,
-    /// How many frames the checksums that we've compared with theirs cover.
-    frames_compared: usize,
-    /// How many frames their match had, if it was won or cut short and we've compared endings since.
-    frames_in_all: Option<usize>,
     news: News,
     contact: Contact,
+    comparison: Comparison,
 }
 
 impl Friend {
@@ -64,8 +60,7 @@ impl Friend {
         }
         // A checksum needs its news, which says whether the sender's match ended there.
         if sound.news {
-            // The older one is kept, since a friend's newest might always be ahead of us.
-            self.unchecked = self.unchecked.or(checksum);
+            self.comparison.offer(checksum);
         }
         Ok(())
     }
@@ -131,10 +126,7 @@ impl Client {
     /// Plays a frame with the buttons that are held now, unless the world has to wait. A kick
     /// that a wait leaves unused goes into the next frame that we give buttons for.
     pub fn tick(&mut self, buttons: u8) -> Result<()> {
-        if self.is_dropped()
-            || self.latest.outcome.is_some()
-            || self.is_cut_short_by(self.latest.frames_played)
-        {
+        if !self.may_play_on() {
             return self.settle();
         }
         self.run_clock();
@@ -156,8 +148,7 @@ impl Client {
         }
         self.latest = self.session.advance()?;
         self.play_effects();
-        self.compare_endings();
-        self.compare_checksums()
+        self.compare_with_friends()
     }
 
     /// Takes the place of `tick` once the agreed length has been played, until `has_finished`.
@@ -168,30 +159,19 @@ impl Client {
         }
         self.run_clock();
         self.give_any_notice()?;
-        if self.is_over() {
+        if self.progress().has_ended_early() {
             self.stand_down();
         } else {
             self.latest = self.session.settle()?;
             self.play_effects();
         }
-        self.compare_endings();
-        self.compare_checksums()
+        self.compare_with_friends()
     }
 
-    /// Says whether a match of this length has been compared to its end, or to its winning goal,
-    /// with every friend who stays. Only then is `disagrees_with` complete. Keep sending for a
-    /// while, so that they can finish too. It's also true if we've been dropped, once the next
-    /// tick has canceled our effects.
-    pub fn has_finished(&self, length: usize) -> bool {
-        let is_compared = |friend: &Friend| {
-            friend.frames_compared >= friend.frames_in_all.unwrap_or(length).min(length)
-        };
-        let has_ended = if self.is_dropped() || self.is_over() {
-            self.tentative.is_empty()
-        } else {
-            self.latest.frames_confirmed >= length
-        };
-        has_ended && (self.is_dropped() || self.friends.iter().all(is_compared))
+    fn compare_with_friends(&mut self) -> Result<()> {
+        self.compare_endings();
+        self.follow_endings();
+        self.compare_checksums()
     }
 
     pub fn packet_for(&self, friend: usize) -> Result<Packet> {
@@ -255,31 +235,15 @@ impl Client {
         Ok(())
     }
 
-    /// Returns the frame of the winning goal, once that's confirmed.
-    fn last_frame(&self) -> Option<usize> {
-        self.latest.outcome.map(|outcome| outcome.last_frame)
-    }
-
-    fn is_cut_short_by(&self, frames: usize) -> bool {
-        self.cut_short_at.is_some_and(|limit| frames >= limit)
-    }
-
-    /// Says that we've confirmed the last frame of a match that was won or cut short.
-    fn is_over(&self) -> bool {
-        self.latest.outcome.is_some() || self.is_cut_short_by(self.latest.frames_confirmed)
-    }
-
     fn news(&self) -> Result<News> {
+        let progress = self.progress();
         let mut news = News {
             tick: self.ticks,
             is_deaf: self.is_deaf(),
             notices: self.notices.clone(),
-            frames_confirmed: self.latest.frames_confirmed,
-            last_frame: self.last_frame(),
-            frame_limit: match self.latest.outcome {
-                Some(_) => Some(self.own_inputs.len()),
-                None => self.cut_short_at,
-            },
+            frames_confirmed: progress.frames_confirmed,
+            last_frame: progress.last_frame,
+            frame_limit: progress.frame_limit,
             ..News::default()
         };
         for friend in &self.friends {
@@ -316,63 +280,5 @@ impl Client {
                 }
             }
         }
-    }
-
-    /// Spots a friend whose match ended where ours didn't, or didn't end where ours did. With
-    /// different winning scores, the checksums needn't show that.
-    fn compare_endings(&mut self) {
-        let (confirmed, last_frame) = (self.latest.frames_confirmed, self.last_frame());
-        let is_over = self.is_over();
-        for friend in &mut self.friends {
-            let news = &friend.news;
-            let can_tell = news.is_over() && news.frames_confirmed <= confirmed
-                || is_over && confirmed <= news.frames_confirmed;
-            if can_tell && (news.frames_confirmed, news.last_frame) != (confirmed, last_frame) {
-                self.disagrees_with.insert(friend.seat);
-            }
-            friend.frames_in_all = news.is_over().then_some(news.frames_confirmed);
-        }
-        if self.latest.outcome.is_none() {
-            self.follow_endings();
-        }
-    }
-
-    /// Cuts our match short if a friend's has ended without it, or has been cut short itself. We
-    /// all go on to the lowest limit, so that friends whose games agree end in the same frame.
-    fn follow_endings(&mut self) {
-        // Until we've confirmed a friend's last frame, ours may end there too.
-        let may_be_ours = |last| last >= self.latest.frames_confirmed;
-        let lowest = self
-            .friends
-            .iter()
-            .filter(|friend| !friend.news.last_frame.is_some_and(may_be_ours))
-            .filter_map(|friend| friend.news.frame_limit)
-            .min();
-        if let Some(theirs) = lowest {
-            let ours = self.cut_short_at.unwrap_or(self.own_inputs.len());
-            self.cut_short_at = Some(ours.min(theirs));
-        }
-    }
-
-    fn compare_checksums(&mut self) -> Result<()> {
-        let is_over = self.is_over();
-        for friend in &mut self.friends {
-            let Some(checksum) = friend.unchecked.take() else {
-                continue;
-            };
-            match self.session.compare(&checksum)? {
-                Verdict::Agrees => {}
-                Verdict::TooSoon if !is_over => {
-                    friend.unchecked = Some(checksum);
-                    continue;
-                }
-                // The session doesn't know when a match has been cut short.
-                Verdict::Disagrees | Verdict::TooSoon => {
-                    _ = self.disagrees_with.insert(friend.seat)
-                }
-            }
-            friend.frames_compared = friend.frames_compared.max(checksum.frame + 1);
-        }
-        Ok(())
     }
 }

@@ -40,6 +40,7 @@ impl Match {
         })
     }
 
+    /// Says that every client that's still running has finished, which comes after its match ends.
     pub fn is_over(&self) -> bool {
         let mut clients = self.clients.iter().enumerate();
         clients

@@ -79,12 +79,6 @@ impl Packet {
 }
 
 impl News {
-    /// Says that the sender has confirmed the last frame of a match that was won or cut short.
-    pub(super) fn is_over(&self) -> bool {
-        let is_reached = |limit| self.frames_confirmed >= limit;
-        self.last_frame.is_some() || self.frame_limit.is_some_and(is_reached)
-    }
-
     /// Hashes the news and its sender.
     fn digest(&self, from: usize) -> u64 {
         let notices = self
