@@ -1,70 +1,23 @@
-//! One player's end of a match. This is the part that a real client would copy.
+//! One player's end of a match. This file and the folder client/ are what a real client would copy.
+//!
+//! On each tick, pass the packets that have come to `receive`, call `tick` or `settle`, and send
+//! each friend their `packet_for`. Those calls are here, and each job that they do has a file.
 
-mod comparison;
-mod drops;
-mod endings;
-mod packet;
-mod silence;
+mod comparison; // Finding out whose game differs from ours.
+mod drops; // Notices, and passing on a leaver's inputs.
+mod effects; // Starting, keeping and stopping sounds.
+mod endings; // How a match ends, and `has_finished`.
+mod friend; // What we know of each friend.
+mod packet; // What's sent, and its digests.
+mod silence; // The clock, and who has gone silent.
 
 use std::collections::BTreeSet;
-use stet_rollback::{Checksum, Effect, Event, Input, Notice, Session, Status, Update, BUTTON_KICK};
+
+use stet_rollback::{Effect, Input, Notice, Session, Update, BUTTON_KICK};
 
 use crate::Result;
-use comparison::Comparison;
-use packet::Soundness;
+use friend::Friend;
 pub use packet::{News, Packet};
-use silence::Contact;
-
-/// What we know of another player who hasn't been dropped.
-#[derive(Default)]
-struct Friend {
-    seat: usize,
-    /// They have our inputs for every frame before this one.
-    acknowledged: usize,
-    news: News,
-    contact: Contact,
-    comparison: Comparison,
-}
-
-impl Friend {
-    fn new(seat: usize) -> Friend {
-        Friend {
-            seat,
-            ..Friend::default()
-        }
-    }
-
-    fn take_acknowledgment(&mut self, acknowledged: usize, sent: usize) -> Result<()> {
-        // This may go back, which costs a resend, and undoes one that was too high.
-        self.acknowledged = acknowledged.min(sent);
-        if acknowledged > sent {
-            return Err("a packet acknowledges inputs that were never sent".into());
-        }
-        Ok(())
-    }
-
-    fn take_news(&mut self, news: &News, sound: Soundness, now: usize) -> Result<()> {
-        if !sound.news {
-            return Err("a packet's news is damaged".into());
-        }
-        if news.tick >= self.news.tick {
-            self.news.clone_from(news);
-            self.contact.note_deafness(news.is_deaf, now);
-        }
-        Ok(())
-    }
-
-    fn take_checksum(&mut self, checksum: Option<Checksum>, sound: Soundness) -> Result<()> {
-        if checksum.is_some() && !sound.checksum {
-            return Err("a packet's checksum is damaged".into());
-        }
-        // A checksum needs its news, which says whether the sender's match ended there.
-        if sound.news {
-            self.comparison.offer(checksum);
-        }
-        Ok(())
-    }
-}
 
 pub struct Client {
     seat: usize,
@@ -72,22 +25,28 @@ pub struct Client {
     own_inputs: Vec<Input>,
     /// `BUTTON_KICK` if it was held during a wait, until the next frame takes it. Otherwise 0.
     unused_kick: u8,
-    /// The other players, by seat. One who's dropped is removed.
+    /// The other players, in order of seat. One who's dropped is removed.
     friends: Vec<Friend>,
     /// The drop frame of each player in the match, including us.
     drop_frames: Vec<Option<usize>>,
     ticks: usize,
+    /// Every notice that we have, in the order that we took them.
     notices: Vec<Notice>,
     /// If a friend's match has ended without ours, how many frames ours will have. It may yet fall.
     cut_short_at: Option<usize>,
+    /// What the last tick came to, including the world to draw.
     pub latest: Update,
     /// Stands in for the sounds that have been started, and may have to be stopped.
     pub tentative: BTreeSet<(usize, Effect)>,
+    /// The effects that have been kept, each with its frame.
     pub confirmed: Vec<(usize, Effect)>,
+    /// The seats of the friends whose games have been found to differ from ours.
     pub disagrees_with: BTreeSet<usize>,
 }
 
 impl Client {
+    /// Joins a match with no winning score. Seats count from 0, and the first tick panics if the
+    /// match has no such seat.
     pub fn new(seat: usize, players: usize, history_limit: usize) -> Result<Client> {
         Client::start(seat, players, Session::new(players as i64, history_limit)?)
     }
@@ -131,21 +90,7 @@ impl Client {
         }
         self.run_clock();
         self.give_any_notice()?;
-
-        // After a wait, this frame's input has already been sent, and mustn't change.
-        let frame = self.session.frames_played()?;
-        if frame == self.own_inputs.len() {
-            let input = Input {
-                frame,
-                player: self.seat as i64,
-                buttons: buttons | self.unused_kick,
-            };
-            self.session.add_input(&input)?;
-            self.own_inputs.push(input);
-            self.unused_kick = 0;
-        } else {
-            self.unused_kick |= buttons & BUTTON_KICK;
-        }
+        self.give_input(buttons)?;
         self.latest = self.session.advance()?;
         self.play_effects();
         self.compare_with_friends()
@@ -154,13 +99,13 @@ impl Client {
     /// Takes the place of `tick` once the agreed length has been played, until `has_finished`.
     pub fn settle(&mut self) -> Result<()> {
         if self.is_dropped() {
-            self.stand_down();
+            self.cancel_effects();
             return Ok(());
         }
         self.run_clock();
         self.give_any_notice()?;
         if self.progress().has_ended_early() {
-            self.stand_down();
+            self.cancel_effects();
         } else {
             self.latest = self.session.settle()?;
             self.play_effects();
@@ -168,12 +113,7 @@ impl Client {
         self.compare_with_friends()
     }
 
-    fn compare_with_friends(&mut self) -> Result<()> {
-        self.compare_endings();
-        self.follow_endings();
-        self.compare_checksums()
-    }
-
+    /// Returns what to send to this friend after a tick.
     pub fn packet_for(&self, friend: usize) -> Result<Packet> {
         let news = self.news()?;
         let mut packet = Packet {
@@ -228,11 +168,35 @@ impl Client {
             .and(passed_on)
     }
 
+    fn give_input(&mut self, buttons: u8) -> Result<()> {
+        // After a wait, this frame's input has already been sent, and mustn't change.
+        let frame = self.session.frames_played()?;
+        if frame == self.own_inputs.len() {
+            let input = Input {
+                frame,
+                player: self.seat as i64,
+                buttons: buttons | self.unused_kick,
+            };
+            self.session.add_input(&input)?;
+            self.own_inputs.push(input);
+            self.unused_kick = 0;
+        } else {
+            self.unused_kick |= buttons & BUTTON_KICK;
+        }
+        Ok(())
+    }
+
     fn take_inputs(&mut self, inputs: &[Input]) -> Result<()> {
         for input in inputs {
             self.session.add_input(input)?;
         }
         Ok(())
+    }
+
+    fn compare_with_friends(&mut self) -> Result<()> {
+        self.compare_endings();
+        self.follow_endings();
+        self.compare_checksums()
     }
 
     fn news(&self) -> Result<News> {
@@ -253,32 +217,5 @@ impl Client {
             news.first_missing[seat] = self.session.first_missing(seat as i64)?;
         }
         Ok(news)
-    }
-
-    /// Cancels the effects that are running, since their frames will never be confirmed.
-    fn stand_down(&mut self) {
-        let canceled = self.tentative.iter().map(|(frame, effect)| Event {
-            frame: *frame,
-            effect: effect.clone(),
-            status: Status::Canceled,
-        });
-        self.latest.events = canceled.collect();
-        self.latest.frames_replayed = 0;
-        self.latest.waiting_for.clear();
-        self.play_effects();
-    }
-
-    fn play_effects(&mut self) {
-        for event in &self.latest.events {
-            let sound = (event.frame, event.effect.clone());
-            match event.status {
-                Status::Tentative => assert!(self.tentative.insert(sound)),
-                Status::Canceled => assert!(self.tentative.remove(&sound)),
-                Status::Confirmed => {
-                    assert!(self.tentative.remove(&sound));
-                    self.confirmed.push(sound);
-                }
-            }
-        }
     }
 }
