@@ -1,6 +1,6 @@
 //! A small caller of the library, in which bots play a match over a simulated network.
 
-mod bot;
+pub mod bot;
 pub mod client;
 pub mod network;
 

@@ -13,6 +13,17 @@ pub struct Conditions {
     pub loss_percent: usize,
 }
 
+impl Conditions {
+    /// Draws what becomes of one packet, as the ticks that each copy of it takes to arrive.
+    pub fn draw_delays(self, rng: &mut Rng) -> impl Iterator<Item = usize> + '_ {
+        let copies = if rng.below(20) == 0 { 2 } else { 1 };
+        (0..copies).filter_map(move |_| {
+            let arrives = rng.below(100) >= self.loss_percent;
+            arrives.then(|| 1 + self.delay + rng.below(self.jitter + 1))
+        })
+    }
+}
+
 pub struct Network {
     pub conditions: Conditions,
     /// The senders and receivers between whom every packet is lost.
@@ -37,15 +48,9 @@ impl Network {
         if self.dead_links.contains(&(packet.from, to)) {
             return;
         }
-        let copies = if self.rng.below(20) == 0 { 2 } else { 1 };
-        for _ in 0..copies {
-            if self.rng.below(100) >= self.conditions.loss_percent {
-                let delay = self.conditions.delay + self.rng.below(self.conditions.jitter + 1);
-                self.in_flight
-                    .entry(self.now + 1 + delay)
-                    .or_default()
-                    .push((to, packet.clone()));
-            }
+        for delay in self.conditions.draw_delays(&mut self.rng) {
+            let due = self.in_flight.entry(self.now + delay).or_default();
+            due.push((to, packet.clone()));
         }
     }
 

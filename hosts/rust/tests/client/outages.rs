@@ -2,23 +2,7 @@
 
 use kickabout::Rng;
 
-use crate::game::{unreliable, Game, Line};
-
-/// Plays to the end, checks that these players agree and dropped just the others, and returns
-/// their checksum.
-fn finish_with(game: &mut Game, stayers: &[usize], line: impl Line) -> u64 {
-    game.finish(stayers, line);
-    assert_eq!(game.errors.first(), None);
-    let checksum = game.clients[stayers[0]].latest.checksum.unwrap();
-    for &seat in stayers {
-        let client = &game.clients[seat];
-        assert_eq!(game.stayers(seat), stayers);
-        assert_eq!(client.latest.frames_confirmed, game.length);
-        assert_eq!(client.latest.checksum, Some(checksum));
-        assert!(client.tentative.is_empty() && client.disagrees_with.is_empty());
-    }
-    checksum.value
-}
+use crate::game::{clear, unreliable, Game};
 
 #[test]
 fn a_friend_who_is_heard_but_hears_nobody_is_dropped() {
@@ -28,11 +12,11 @@ fn a_friend_who_is_heard_but_hears_nobody_is_dropped() {
         assert_eq!(client.drop_frame(3), Some(612));
         assert!(client.latest.frames_played > 624);
     }
-    let checksum = finish_with(&mut game, &[0, 1, 2], |_, to, _| to != 3);
-    assert_eq!(checksum, 1886399362749224995);
+    game.finish_for(&[0, 1, 2], |_, to, _| to != 3);
+    assert_eq!(game.assert_agreed(&[0, 1, 2]), 1886399362749224995);
 
     // They learn of it as soon as they hear anyone.
-    game.play_round(|_, _, _| true);
+    game.play_round(clear);
     assert_eq!(game.clients[3].drop_frame(3), Some(612));
     assert!(game.has_finished(3));
 }
@@ -42,10 +26,11 @@ fn a_short_deafness_a_dead_link_and_an_outage_for_everyone_drop_nobody() {
     let check = |delay: usize, last: usize, is_dead: fn(usize, usize) -> bool| {
         let mut game = Game::new(&[(12, None); 4]);
         game.delays = Box::new(move |_, _| vec![delay]);
-        let checksum = finish_with(&mut game, &[0, 1, 2, 3], |round, to, packet| {
+        game.round_limit = 20_000;
+        game.finish(|round, to, packet| {
             !((600..=last).contains(&round) && is_dead(packet.from, to))
         });
-        assert_eq!(checksum, 15108789477147105734);
+        assert_eq!(game.assert_agreed(&[0, 1, 2, 3]), 15108789477147105734);
     };
     check(1, 769, |_, to| to == 3);
     check(1, 1_199, |from, to| matches!((from, to), (0, 3) | (3, 0)));
@@ -59,6 +44,7 @@ fn short_match(players: usize, longest_delay: usize, rng: &mut Rng) -> Game {
     let delays = [[(); 4]; 4].map(|links| links.map(|_| 1 + rng.below(longest_delay)));
     let mut game = Game::new(&lineup[..players]);
     game.length = 500;
+    game.round_limit = 20_000;
     game.delays = Box::new(move |from, to| vec![delays[from][to]]);
     game
 }
@@ -100,7 +86,8 @@ fn the_others_soon_play_on_however_a_friend_is_cut_off_until_two_are_left() {
         game.play_until(game.round + 600, |_, to, p| {
             to != stayers[0] && !is_dead[p.from][to]
         });
-        finish_with(&mut game, &stayers, |_, _, _| true);
+        game.finish_for(&stayers, clear);
+        game.assert_agreed(&stayers);
     }
 }
 
@@ -134,21 +121,22 @@ fn no_lesser_or_shared_outage_drops_anybody_however_uneven_the_delays() {
             };
             !(is_dead && outage.contains(&round)) || lull.contains(&round)
         });
-        finish_with(&mut game, &[0, 1, 2, 3][..players], |_, _, _| true);
+        game.finish(clear);
+        game.assert_agreed(&[0, 1, 2, 3][..players]);
     }
 }
 
 #[test]
 fn a_packet_from_a_friend_who_has_just_been_dropped_gives_no_error() {
     let mut game = Game::new(&[(12, None); 4]);
-    let checksum = finish_with(&mut game, &[0, 1, 2], |round, to, packet| {
+    game.finish_for(&[0, 1, 2], |round, to, packet| {
         !matches!(
             (packet.from, to, round),
             (3, 0, 605..=785) | (3, 1 | 2, 600..=785) | (0 | 2, 1, 786..=787)
         )
     });
     assert_eq!(game.clients[1].drop_frame(3), Some(604));
-    assert_eq!(checksum, 6455341038360895930);
+    assert_eq!(game.assert_agreed(&[0, 1, 2]), 6455341038360895930);
 }
 
 #[test]
@@ -190,7 +178,6 @@ fn sound_packets_give_no_error_or_alarm_however_they_are_lost_delayed_or_repeate
             game.play_until(game.round + rng.below(40), |_, to, p| is_up[p.from][to]);
         }
 
-        assert_eq!(game.errors.first(), None);
         assert!(game.clients.iter().all(|c| c.disagrees_with.is_empty()));
         drops += players - game.stayers(0).len();
     }
@@ -202,11 +189,8 @@ fn two_outages_for_everyone_in_a_row_do_not_drop_a_friend_on_a_slow_link() {
     let mut game = Game::new(&[(100, None); 4]);
     game.length = 700;
     game.delays = Box::new(|from, _| vec![if from == 3 { 60 } else { 1 }]);
-    finish_with(
-        &mut game,
-        &[0, 1, 2, 3],
-        |round, _, _| !matches!(round, 600..900 | 910..1_200),
-    );
+    game.finish(|round, _, _| !matches!(round, 600..900 | 910..1_200));
+    game.assert_agreed(&[0, 1, 2, 3]);
 }
 
 #[test]
@@ -214,16 +198,18 @@ fn a_friend_who_starts_more_than_180_ticks_late_is_dropped_at_frame_0() {
     let starting_in = |round| {
         let mut game = Game::new(&[(12, None); 3]);
         game.stopped.insert(2);
-        game.play_until(round, |_, _, _| true);
+        game.play_until(round, clear);
         game.stopped.clear();
+        game.finish(clear);
         game
     };
-    let checksum = finish_with(&mut starting_in(180), &[0, 1, 2], |_, _, _| true);
-    assert_eq!(checksum, 1996570056116229014);
+    assert_eq!(
+        starting_in(180).assert_agreed(&[0, 1, 2]),
+        1996570056116229014
+    );
 
-    let mut game = starting_in(181);
-    let checksum = finish_with(&mut game, &[0, 1], |_, _, _| true);
-    assert_eq!(checksum, 12550955831374865667);
+    let game = starting_in(181);
+    assert_eq!(game.assert_agreed(&[0, 1]), 12550955831374865667);
     for client in &game.clients {
         assert_eq!(client.drop_frame(2), Some(0));
     }
@@ -232,8 +218,8 @@ fn a_friend_who_starts_more_than_180_ticks_late_is_dropped_at_frame_0() {
 #[test]
 fn a_friend_who_never_hears_again_goes_on_waiting_after_their_drop() {
     let mut game = Game::new(&[(12, None); 3]);
-    let checksum = finish_with(&mut game, &[0, 1], |round, to, _| round < 600 || to != 2);
-    assert_eq!(checksum, 6491199439038132741);
+    game.finish_for(&[0, 1], |round, to, _| round < 600 || to != 2);
+    assert_eq!(game.assert_agreed(&[0, 1]), 6491199439038132741);
     assert_eq!(game.clients[0].drop_frame(2), Some(612));
 
     game.play_until(20_000, |_, to, _| to != 2);

@@ -55,7 +55,7 @@ fn play_troubled_match(seed: u64, check: impl Fn(&Game, usize)) {
             scores[rng.below(scores.len())],
         )
     });
-    let mut game = Game::new(&lineup[..players]);
+    let mut game = Game::new(&lineup[..players]).allowing_errors();
     game.length = [94, 95, 96, 100, 200, 200][rng.below(6)];
 
     let jitter = [[(); 4]; 4].map(|links| links.map(|_| [1, 1, 3, 20][rng.below(4)]));

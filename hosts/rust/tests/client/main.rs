@@ -1,0 +1,7 @@
+//! Tests of the client, in matches that are played a round at a time.
+
+mod endings;
+mod game;
+mod outages;
+mod trouble;
+mod waits;
