@@ -308,3 +308,26 @@ fn a_damaged_packet_gives_its_worst_error_and_is_used_only_if_its_sender_is_know
     let never_sent = "a packet acknowledges inputs that were never sent";
     check(&[news, too_many], never_sent, 1);
 }
+
+#[test]
+fn checksums_expose_an_input_that_was_damaged_on_its_way() {
+    let mut game = Match::new(&[12; 4], 300, SLOW, 1).unwrap();
+
+    // Player 0 gets the wrong buttons for player 1's first frame, and acknowledges them.
+    game.network.conditions.loss_percent = 100;
+    game.tick().unwrap();
+    let mut packet = game.clients[1].packet_for(0).unwrap();
+    change_buttons(&mut packet, 0);
+    game.clients[0].receive(&packet).unwrap();
+    let reply = game.clients[0].packet_for(1).unwrap();
+    game.clients[1].receive(&reply).unwrap();
+
+    game.network.conditions = SLOW;
+    while !game.is_over() {
+        game.tick().unwrap();
+    }
+    assert_eq!(game.clients[0].disagrees_with, [1, 2, 3].into());
+    for client in &game.clients[1..] {
+        assert_eq!(client.disagrees_with, [0].into());
+    }
+}

@@ -119,12 +119,16 @@ impl Game {
         }
     }
 
+    pub fn play_for(&mut self, rounds: usize) {
+        self.play_until(self.round + rounds, clear);
+    }
+
     /// Plays some rounds, and loses each packet that's sent in them for which `is_dead(from, to)`.
     /// Those that were already on their way still arrive.
     pub fn play_without(&mut self, rounds: usize, is_dead: impl Fn(usize, usize) -> bool) {
         let links = (0..4).flat_map(|from| (0..4).map(move |to| (from, to)));
         self.dead_links = links.filter(|&(from, to)| is_dead(from, to)).collect();
-        self.play_until(self.round + rounds, clear);
+        self.play_for(rounds);
         self.dead_links.clear();
     }
 
@@ -224,5 +228,19 @@ impl Game {
             }
         }
         first.latest.checksum.unwrap().value
+    }
+
+    /// Checks that there were goals, and that player 0 kept an effect for each one.
+    pub fn assert_goals_were_kept(&self) {
+        let client = &self.clients[0];
+        let kept = [Team::Left, Team::Right].map(|team| {
+            let effects = client.confirmed.iter().map(|(_, effect)| effect);
+            effects
+                .filter(|&effect| *effect == Effect::Goal(team))
+                .count()
+        });
+        let Score { left, right } = client.latest.world.score;
+        assert_eq!(kept, [left, right]);
+        assert!(left + right > 0, "the match was too dull to test anything");
     }
 }

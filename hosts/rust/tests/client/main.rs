@@ -3,5 +3,6 @@
 mod endings;
 mod game;
 mod outages;
+mod play;
+mod sample;
 mod trouble;
-mod waits;

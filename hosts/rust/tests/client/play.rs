@@ -1,8 +1,40 @@
-//! What becomes of the buttons that are pressed while the world waits.
+//! Ordinary play: whole matches, seats, and the buttons that are pressed while the world waits.
 
 use kickabout::client::{Client, Packet};
 use kickabout::Rng;
 use stet_rollback::*;
+
+use crate::game::{clear, Game};
+
+#[test]
+fn friends_on_a_slow_connection_agree() {
+    let lineups: [&[usize]; 4] = [&[12; 4], &[0, 1, 8, 100], &[30; 3], &[4; 2]];
+    for limits in lineups {
+        for seed in 0..3 {
+            let mut game = Game::of_bots(limits, None, 3_600, seed);
+            game.round_limit = 100_000;
+            game.finish(clear);
+            game.assert_agreed(&[0, 1, 2, 3][..limits.len()]);
+            game.assert_goals_were_kept();
+        }
+    }
+}
+
+#[test]
+#[should_panic(expected = "index out of bounds")]
+fn a_client_whose_seat_is_not_in_the_match_panics_on_its_first_tick() {
+    _ = Client::new(2, 2, 12).unwrap().tick(0);
+}
+
+#[test]
+fn a_packet_for_our_own_seat_can_be_made_but_is_refused() {
+    let mut client = Client::new(0, 2, 12).unwrap();
+    client.tick(0).unwrap();
+    let packet = client.packet_for(0).unwrap();
+    assert_eq!((packet.inputs.len(), packet.acknowledged), (1, 1));
+    let error = client.receive(&packet).unwrap_err();
+    assert_eq!(error.to_string(), "a packet came from a stranger");
+}
 
 /// Gives client 0 its friend's inputs for every frame before this one, and acknowledges nothing.
 fn hear_until(client: &mut Client, end: usize) {
