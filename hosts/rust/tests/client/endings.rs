@@ -3,7 +3,7 @@
 use kickabout::client::{Client, Packet};
 use stet_rollback::*;
 
-use crate::game::{clear, Game, Line};
+use crate::harness::{clear, Game, Line};
 
 const ONE_NIL: Outcome = Outcome {
     winner: Team::Left,

@@ -3,7 +3,7 @@
 use kickabout::Rng;
 use stet_rollback::{Effect, Notice, Status};
 
-use crate::game::{clear, unreliable, Game};
+use crate::harness::{clear, unreliable, Game};
 
 // Outages that drop nobody.
 

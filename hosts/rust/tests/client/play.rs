@@ -4,7 +4,7 @@ use kickabout::client::{Client, Packet};
 use kickabout::Rng;
 use stet_rollback::*;
 
-use crate::game::{clear, Game};
+use crate::harness::{clear, Game};
 
 #[test]
 fn friends_on_a_slow_connection_agree() {

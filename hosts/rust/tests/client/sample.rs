@@ -4,7 +4,7 @@ use std::process::Command;
 
 use kickabout::Match;
 
-use crate::game::{Game, SLOW};
+use crate::harness::{Game, SLOW};
 
 #[test]
 fn the_demo_ends_with_everyone_agreeing() {

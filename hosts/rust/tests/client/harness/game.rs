@@ -1,4 +1,4 @@
-//! The one harness for matches between clients.
+//! A match between clients, in which a test decides what becomes of each packet.
 //!
 //! In each round, the packets that are due arrive, and then each client ticks and sends to the
 //! others. Unless a test says otherwise, player 0 charges at the goal and scores in frame 94, the
