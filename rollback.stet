@@ -16,7 +16,7 @@ import ./world {
   nobody,
 }
 
-part history
+part history, proofs/agreement, proofs/updates
 
 // What a call of `advance` or `settle` came to.
 pub data Update {
@@ -369,16 +369,6 @@ fn Session.update(
   }
 }
 
-spec fn Session.is_new(self, player_count: PlayerCount, history_limit: Size) -> Bool {
-  @log.player_count == player_count
-    and @history_limit == history_limit
-    and @frames_played() == 0
-    and @log.roster == Roster(player_count)
-    and every frame: Size {
-      every seat: Seat { @log.accepted(frame, seat) is none }
-    }
-}
-
 // Says that the winning goal has been confirmed.
 spec fn Session.is_over(self) -> Bool { @confirmed.world.score.is_final(@winning_score) }
 
@@ -404,146 +394,10 @@ spec fn before(confirmed: Played, history: [Played], at: Int) -> Played {
   history.get(at - 1) else confirmed
 }
 
-// Says that the history was played with every input and drop that's known.
-spec fn Session.is_up_to_date(self) -> Bool {
-  every at, played in @history {
-    played.is_best(@log, @checksums.size + at, before(@confirmed, @history, at))
-  }
-}
-
-// Says that this many frames have been played from the first wrong guess on.
-spec fn Session.must_replay(self, count: Int) -> Bool {
-  right = @history.size - count
-  0 <= right
-    and (every at in 0..right { @is_right_at(at) })
-    and (count == 0 or not @is_right_at(right))
-}
-
-spec fn Session.is_right_at(self, at: Int) -> Bool {
-  @history.get(at) is some(played)
-    and played.is_best(@log, @checksums.size + at, before(@confirmed, @history, at))
-}
-
-// Says that an update gives the present state, and has confirmed all that it can.
-spec fn Session.is_described_by(self, update: Update) -> Bool {
-  update.world == before(@confirmed, @history, @history.size).world
-    and update.frames_played == @checksums.size + @history.size
-    and update.frames_confirmed == @checksums.size
-    and (@is_over() or update.frames_confirmed == min(update.frames_played, @log.frames_complete))
-    and (update.outcome is not none) == @is_over()
-    and (if update.outcome is some(outcome) {
-      @ended_with(outcome) and update.world == @confirmed.world
-    })
-    and update.checksum == if @checksums.is_empty() { none } else { @checksum(@checksums.size - 1) }
-}
-
-// Says that the last confirmed frame has the goal that brought the winner to the winning score.
-spec fn Session.ended_with(self, outcome: Outcome) -> Bool {
-  score = @confirmed.world.score
-  (won, lost) = if outcome.winner is :left {
-    (score.left, score.right)
-  } else {
-    (score.right, score.left)
-  }
-
-  outcome.score == score
-    and @winning_score == won
-    and lost < won
-    and outcome.last_frame == @checksums.size - 1
-    and @confirmed.world.latest.includes(:goal(outcome.winner))
-}
-
-spec fn Update.reports_nothing(self) -> Bool {
-  @events.is_empty() and @frames_replayed == 0 and @waiting_for.is_empty()
-}
-
-// Says that an effect is part of the match as it now stands, in a confirmed frame or a later one.
-spec fn Session.shows(self, frame: Int, effect: Effect) -> Bool {
-  if frame < @checksums.size {
-    @past.get(frame + 1) is some(after) and after.world.latest.includes(effect)
-  } else {
-    happens_at(@history, frame - @checksums.size, effect)
-  }
-}
-
 spec fn happens_at(history: [Played], at: Int, effect: Effect) -> Bool {
   history.get(at) is some(played)
     and not played.is_after_win
     and played.world.latest.includes(effect)
-}
-
-// Says that the events are exactly what changed since `earlier`, with none repeated.
-spec fn Session.is_reported_by(self, events: [Event], earlier: Session) -> Bool {
-  every event: Event { events.count_of(event) == once_if(@is_due(event, earlier)) }
-}
-
-spec fn Session.is_due(self, event: Event, earlier: Session) -> Bool {
-  if event.status is :confirmed {
-    earlier.checksums.size <= event.frame < @checksums.size and @shows(event.frame, event.effect)
-  } else {
-    is_news(
-      event.status,
-      earlier.shows(event.frame, event.effect),
-      @shows(event.frame, event.effect),
-    )
-  }
-}
-
-// Says that a caller who acts on the events in order never starts an effect that's running, never
-// keeps or stops one that isn't, and is left running just those of `later`'s unconfirmed frames.
-spec fn Session.can_obey(self, events: [Event], later: Session) -> Bool {
-  each_makes_sense = every at, event in events {
-    @is_running(event.frame, event.effect, events[..at]) == (event.status is not :tentative)
-  }
-
-  each_makes_sense and every event: Event {
-    @is_running(event.frame, event.effect, events)
-      == later.is_running(event.frame, event.effect, [])
-  }
-}
-
-// Says that an effect has been started, and neither kept nor stopped, once a caller has acted on
-// the updates that led to this session, and then on `done`.
-spec fn Session.is_running(self, frame: Size, effect: Effect, done: [Event]) -> Bool {
-  was_running = frame >= @checksums.size and @shows(frame, effect)
-  (was_running or done.has(Event { frame, effect, status: :tentative }))
-    and not done.has(Event { frame, effect, status: :confirmed })
-    and not done.has(Event { frame, effect, status: :canceled })
-}
-
-// Says that nothing is confirmed while its frame or an earlier one lacks an input that it needs, or
-// has a player whom this client has given up on.
-spec fn Session.justifies(self, events: [Event]) -> Bool {
-  every event in events {
-    if event.status is :confirmed {
-      every frame in 0..=event.frame {
-        every seat: Seat {
-          if @log.roster.needs(frame, seat) {
-            @log.accepted(frame, seat) is not none and not @log.roster.is_in_doubt(frame, seat)
-          }
-        }
-      }
-    }
-  }
-}
-
-proof fn ordered_reports_can_be_obeyed(earlier: Session, later: Session, events: [Event]) {
-  require later.is_reported_by(events, earlier) and are_in_order(events)
-  require earlier.past.is_prefix_of(later.past)
-  claim earlier.can_obey(events, later)
-
-  prove every event: Event { events.has(event) == later.is_due(event, earlier) }
-  prove every at, event in events {
-    earlier.is_running(event.frame, event.effect, events[..at]) == (event.status is not :tentative)
-  } by {
-    spec start = Event { ..event, status: :tentative }
-    prove later.is_due(event, earlier)
-
-    // An effect ends at most once, and only its start can come before that.
-    prove not events[..at].has(Event { ..event, status: :confirmed })
-    prove not events[..at].has(Event { ..event, status: :canceled })
-    prove events[..at].has(start) == (event.status is :confirmed and events.has(start))
-  }
 }
 
 // From a winning goal on, the history holds nothing but that goal's world.
@@ -560,106 +414,4 @@ proof fn win_stands(session: Session, from: Size, to: Size) {
   }
 
   if to > from { win_stands(session, from, to - 1) }
-}
-
-// Two clients that were never given different buttons for the same player and frame, and have the
-// same drops in the frames that they've confirmed, have the same worlds and checksums for those.
-// Nothing is asked of when the inputs came, of history limits or of winning scores.
-pub proof fn clients_agree(a: Session, b: Session, frames: Size) {
-  require a.log.is_compatible(b.log)
-  require frames <= a.checksums.size and frames <= b.checksums.size
-  require every seat: Seat {
-    min(a.log.roster.drops[seat] else frames, frames)
-      == min(b.log.roster.drops[seat] else frames, frames)
-  }
-
-  decreases frames
-
-  claim a.past[frames] == b.past[frames]
-  claim frames == 0 or a.checksums[frames - 1] == b.checksums[frames - 1]
-
-  if frames > 0 {
-    clients_agree(a, b, frames - 1)
-
-    prove a.past[frames].row == b.past[frames].row
-    prove a.past[frames].leaving == b.past[frames].leaving
-  }
-}
-
-// Two players who stay have the same drops in all the frames that both have confirmed, so they have
-// the same worlds and checksums, even if one knows of a drop and the other doesn't yet.
-pub proof fn stayers_agree(a: Session, a_seat: Seat, b: Session, b_seat: Seat, frames: Size) {
-  spec ours = a.log.roster
-  spec theirs = b.log.roster
-
-  require a.log.is_compatible(b.log) and ours.is_compatible(theirs)
-  require ours.is_stayer_to(a_seat, theirs) and theirs.is_stayer_to(b_seat, ours)
-  require frames <= a.checksums.size and frames <= b.checksums.size
-
-  claim every seat: Seat {
-    ours.drops[seat] is none or theirs.drops[seat] is none or ours.drops[seat] == theirs.drops[seat]
-  }
-
-  claim a.past[frames] == b.past[frames]
-  claim frames == 0 or a.checksums[frames - 1] == b.checksums[frames - 1]
-
-  prove every seat: Seat {
-    (ours.drops[seat] is none
-        or theirs.drops[seat] is none
-        or ours.drops[seat] == theirs.drops[seat])
-      and min(ours.drops[seat] else frames, frames) == min(theirs.drops[seat] else frames, frames)
-  } by {
-    // A drop that `a` has made is at the same frame for `b`, or still in doubt.
-    drop_is_shared(ours, theirs, b_seat, seat)
-
-    // The same goes for a drop that only `b` has made.
-    drop_is_shared(theirs, ours, a_seat, seat)
-
-    // Whoever hasn't made the drop yet has stopped short of it.
-    confirms_nothing_in_doubt(a, seat)
-
-    // That may be either of them.
-    confirms_nothing_in_doubt(b, seat)
-  }
-
-  clients_agree(a, b, frames)
-}
-
-// If one player who stays has a result, another with the same winning score gets that same result
-// as soon as they've confirmed as many frames, and none before.
-pub proof fn results_agree(a: Session, a_seat: Seat, b: Session, b_seat: Seat) {
-  spec ours = a.log.roster
-  spec theirs = b.log.roster
-
-  require a.log.is_compatible(b.log) and ours.is_compatible(theirs)
-  require ours.is_stayer_to(a_seat, theirs) and theirs.is_stayer_to(b_seat, ours)
-  require a.winning_score == b.winning_score and a.is_over()
-
-  claim b.checksums.size <= a.checksums.size
-  claim b.outcome() == if b.checksums.size == a.checksums.size { a.outcome() } else { none }
-
-  stayers_agree(a, a_seat, b, b_seat, min(a.checksums.size, b.checksums.size))
-}
-
-// From giving its notice until the drop is agreed, a client confirms nothing from that frame on.
-pub proof fn confirms_nothing_in_doubt(session: Session, leaver: Seat) {
-  spec roster = session.log.roster
-  claim if roster.drops[leaver] is none and roster.given[leaver] is some(frame) {
-    session.checksums.size <= frame
-  }
-}
-
-// A player who stays is never told that a friend's notice has come too late, so they never have to
-// choose between the drop and a frame that they've confirmed.
-pub proof fn stayer_is_never_too_late(session: Session, seat: Seat, notice: Notice, leaver: Seat) {
-  spec roster = session.log.roster
-  spec next = roster.after(notice)
-
-  require roster.is_stayer_to(seat, next)
-
-  claim if roster.drops[leaver] is none and next.drops[leaver] is some(frame) {
-    session.checksums.size <= frame
-  }
-
-  confirms_nothing_in_doubt(session, leaver)
 }
