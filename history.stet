@@ -12,19 +12,9 @@ spec fn is_change(event: Event, first: Int, earlier: [Played], history: [Played]
   )
 }
 
-// Plays the frame after this one.
-fn Played.next(self, row: Row, leaving: Seats, winning_score: WinningScore?) -> Played {
-  claim if @world.keeps_to(winning_score) { result.world.keeps_to(winning_score) }
-
-  if @world.score.winner(winning_score) is not none {
-    return Played { row: no_buttons, world: @world, is_after_win: true }
-  }
-
-  Played { row, leaving, world: @world.step(row, leaving) }
-}
-
-fn Played.happenings(self) -> Happenings {
-  if @is_after_win { Happenings {} } else { @world.latest }
+// Returns how many of the history's frames no player holds up.
+fn Session.frames_certain(self) -> Size {
+  min(@log.frames_complete - @frames_confirmed(), @history.size)
 }
 
 // Plays the history again from its first wrong guess, and returns how many frames that took.

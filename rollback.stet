@@ -1,5 +1,8 @@
 // Runs a small networked ball game. It guesses the inputs that haven't arrived, and replays from
 // the first wrong guess when they do. The caller keeps the sockets, the clock, sound and drawing.
+//
+// The calls are here. played.stet has a frame of the history, history.stet changes that history,
+// and outcome.stet ends a match. proofs/ has the claims' terms, and the theorems.
 
 must only panic explicitly
 
@@ -16,7 +19,7 @@ import ./world {
   nobody,
 }
 
-part history, proofs/agreement, proofs/updates
+part history, outcome, played, proofs/agreement, proofs/updates
 
 // What a call of `advance` or `settle` came to.
 pub data Update {
@@ -40,16 +43,6 @@ pub data Update {
 
 // The result of a match that a team has won. The winning goal was scored in `last_frame`.
 pub data Outcome { winner: Team, score: Score, last_frame: Size }
-
-// The buttons that a frame was played with, who left in it, and the world that came of that.
-data Played {
-  row: Row,
-  leaving: Seats = nobody,
-  world: World,
-  // A frame after a winning goal just repeats that goal's world. It keeps the match's time, in case
-  // the goal came of a wrong guess.
-  is_after_win: Bool = false,
-}
 
 // One client's view of a match.
 pub type Session {
@@ -93,8 +86,6 @@ pub type Session {
       and @checksums.size + @history.size >= old (@checksums.size + @history.size)
       and @winning_score == old @winning_score
   }
-
-const no_buttons: Row = [0; max_players]
 
 // Starts a match. `history_limit` is how many frames may be played beyond the confirmed ones, so
 // with 0 nothing is ever guessed. Clients have to agree on `player_count`, but not on the limit.
@@ -317,40 +308,6 @@ fn Session.frames_confirmed(self) -> Size { @checksums.size }
 
 fn Session.present(self) -> Played { @history.last() else @confirmed }
 
-// Says that a winning goal has been played, and rests on no guess. Call it after a replay.
-fn Session.is_decided(self) -> Bool {
-  claim result == any at in 0..=@frames_certain() {
-    before(@confirmed, @history, at).world.score.is_final(@winning_score)
-  }
-
-  // A win shows in every later frame, so it's enough to look at the last one that's certain.
-  prove every at in 0..=@frames_certain() {
-    if before(@confirmed, @history, at).world.score.is_final(@winning_score) {
-      before(@confirmed, @history, @frames_certain()).world
-        == before(@confirmed, @history, at).world
-    }
-  } by {
-    win_stands(self, at, @frames_certain())
-  }
-
-  certain = @history[..@frames_certain()].last() else @confirmed
-  certain.world.score.winner(@winning_score) is not none
-}
-
-// Returns how many of the history's frames no player holds up.
-fn Session.frames_certain(self) -> Size {
-  min(@log.frames_complete - @frames_confirmed(), @history.size)
-}
-
-fn Session.outcome(self) -> Outcome? {
-  claim (result is not none) == @is_over()
-  claim if result is some(outcome) { @ended_with(outcome) }
-
-  score = @confirmed.world.score
-  winner = try score.winner(@winning_score)
-  Outcome { winner, score, last_frame: @frames_confirmed() - 1 }
-}
-
 fn Session.update(
   self,
   take events: List<Event>,
@@ -367,51 +324,4 @@ fn Session.update(
     waiting_for,
     outcome: @outcome(),
   }
-}
-
-// Says that the winning goal has been confirmed.
-spec fn Session.is_over(self) -> Bool { @confirmed.world.score.is_final(@winning_score) }
-
-spec fn Played.follows(self, previous: Played, winning_score: WinningScore?) -> Bool {
-  @is_after_win == previous.world.score.is_final(winning_score)
-    and @world == if @is_after_win { previous.world } else { previous.world.step(@row, @leaving) }
-}
-
-// Says that a frame is part of the match, and was played with its real inputs and its agreed drops.
-spec fn Played.is_real(self, log: InputLog, frame: Size) -> Bool {
-  not @is_after_win and log.is_real_row(@row, frame) and log.roster.are_leaving(@leaving, frame)
-}
-
-// Says that a frame was played with all that's known of it, and guesses only the rest. No input
-// or drop matters after a winning goal.
-spec fn Played.is_best(self, log: InputLog, frame: Size, previous: Played) -> Bool {
-  @is_after_win
-    or (log.is_best_row(@row, frame, previous.row) and log.roster.are_leaving(@leaving, frame))
-}
-
-// Returns what the history's item at this position was played from.
-spec fn before(confirmed: Played, history: [Played], at: Int) -> Played {
-  history.get(at - 1) else confirmed
-}
-
-spec fn happens_at(history: [Played], at: Int, effect: Effect) -> Bool {
-  history.get(at) is some(played)
-    and not played.is_after_win
-    and played.world.latest.includes(effect)
-}
-
-// From a winning goal on, the history holds nothing but that goal's world.
-proof fn win_stands(session: Session, from: Size, to: Size) {
-  spec won = before(session.confirmed, session.history, from).world
-
-  require from <= to <= session.history.size
-  decreases to
-
-  claim if won.score.is_final(session.winning_score) {
-    every at in from..to {
-      session.history[at].is_after_win and session.history[at].world == won
-    }
-  }
-
-  if to > from { win_stands(session, from, to - 1) }
 }
