@@ -203,14 +203,7 @@ export fn Session.drop_frame(self, player: Seat) -> Size? {
 // Call this once a tick. It mends wrong guesses, plays one more frame unless that would outrun the
 // history or the match is over, and confirms the frames whose inputs are all known.
 export fn Session.advance(edit self) -> Update {
-  claim @is_up_to_date() and @is_described_by(result)
-  claim @is_reported_by(result.events, old self) and @justifies(result.events)
-  claim are_in_order(result.events) and (old self).can_obey(result.events, self)
-  claim identical(@log, old @log) and @history_limit == old @history_limit
-  claim (old @past).is_prefix_of(@past)
-  claim (old self).must_replay(result.frames_replayed)
-  claim result.world.keeps_to(@winning_score)
-  claim if (old self).is_over() { identical(self, old self) and result.reports_nothing() }
+  claim is_sound_update(old self, self, result)
   claim terminates
 
   // Until the match's last frame has been played, it waits exactly when one more frame would be too
@@ -253,15 +246,10 @@ export fn Session.advance(edit self) -> Update {
 
 // Does all that `advance` does except play a new frame. Use it in a pause, or to end a match.
 export fn Session.settle(edit self) -> Update {
-  claim @is_up_to_date() and @is_described_by(result)
-  claim @is_reported_by(result.events, old self) and @justifies(result.events)
-  claim are_in_order(result.events) and (old self).can_obey(result.events, self)
-  claim identical(@log, old @log) and @history_limit == old @history_limit
-  claim (old @past).is_prefix_of(@past)
-  claim (old self).must_replay(result.frames_replayed)
-  claim result.world.keeps_to(@winning_score)
-  claim if (old self).is_over() { identical(self, old self) and result.reports_nothing() }
+  claim is_sound_update(old self, self, result)
   claim terminates
+
+  // It never plays a new frame, or waits.
   claim result.frames_played == (old self).frames_played() and result.waiting_for.is_empty()
 
   var events = List<Event>()

@@ -12,6 +12,26 @@ spec fn Session.is_new(self, player_count: PlayerCount, history_limit: Size) -> 
     }
 }
 
+// Says all that `advance` and `settle` both promise, of a call that turned one session into
+// another.
+spec fn is_sound_update(earlier: Session, later: Session, update: Update) -> Bool {
+  // Every wrong guess is mended, and the update describes what came of that.
+  later.is_up_to_date()
+    and earlier.must_replay(update.frames_replayed)
+    and later.is_described_by(update)
+    and update.world.keeps_to(later.winning_score)
+    // The events are just what changed, confirm no guess, and can be obeyed in their order.
+    and later.is_reported_by(update.events, earlier)
+    and later.justifies(update.events)
+    and are_in_order(update.events)
+    and earlier.can_obey(update.events, later)
+    // What was known or confirmed stays, and once the match is over nothing changes at all.
+    and identical(later.log, earlier.log)
+    and later.history_limit == earlier.history_limit
+    and earlier.past.is_prefix_of(later.past)
+    and if earlier.is_over() { identical(later, earlier) and update.reports_nothing() }
+}
+
 // Says that the history was played with every input and drop that's known.
 spec fn Session.is_up_to_date(self) -> Bool {
   every at, played in @history {
