@@ -1,16 +1,10 @@
 // Dropping a player, through the calls that a client makes.
 
 import /events { Event }
-import /inputs { Input }
-import /pitch { Body, Buttons, button_kick, button_left, button_right }
+import /pitch { Body, button_kick, button_left, button_right }
 import /rollback { Session, Update }
 import /roster { Dropout, Notice }
-import /world { Effect, Seat }
-
-// Has a player hold some buttons in the frames from `first` to `last`.
-fn hold(edit session: Session, player: Seat, buttons: Buttons, first: Size, last: Size) {
-  for frame in first..=last { session.add_input(Input { frame, player, buttons }) }
-}
+import ./helpers { advances, charge, confirmed_in, events_in, hold, progress }
 
 fn play_until(edit session: Session, frames: Size) -> Update {
   for _ in session.frames_played()..frames { _ = session.advance() }
@@ -24,14 +18,12 @@ fn play_until_waiting(edit session: Session) -> Update {
   }
 }
 
-fn progress(update: Update) -> (Size, Size) { (update.frames_played, update.frames_confirmed) }
-
 fn checksums(session: Session) -> List<u64> {
   List.filled_by(40, frame => session.checksum(frame)).filter_map(found => found?.value)
 }
 
-// Returns a client of three, which has 40 frames of two players' inputs and `heard` of player 2's.
-fn having_heard(heard: Size) -> Session {
+// Nobody presses anything. It has 40 frames of two players' inputs, and `heard` of player 2's.
+fn idle_match_of_three(heard: Size) -> Session {
   var session = Session(3, 10)
   for player in 0..2 { hold(edit session, player, 0, 0, 39) }
   hold(edit session, 2, 0, 0, heard - 1)
@@ -44,7 +36,7 @@ const started = Event { frame: 14, effect: :departure(2), status: :tentative }
 const kept = Event { ..started, status: :confirmed }
 
 test "two who heard different amounts from a leaver drop them at the higher frame" {
-  var behind = having_heard(10), ahead = having_heard(14)
+  var behind = idle_match_of_three(10), ahead = idle_match_of_three(14)
   expect progress(play_until_waiting(edit behind)) == (20, 10)
   expect progress(play_until_waiting(edit ahead)) == (24, 14)
   expect behind.give_notice(0, 2) == from_0 and ahead.give_notice(1, 2) == from_1
@@ -73,7 +65,7 @@ test "two who heard different amounts from a leaver drop them at the higher fram
   expect ours.checksum == theirs.checksum
 
   // A checksum shows the drop from its frame on.
-  var whole = having_heard(40)
+  var whole = idle_match_of_three(40)
   _ = play_until(edit whole, 40)
   for frame in 0..40 {
     expect (behind.checksum(frame) == whole.checksum(frame)) == (frame < 14)
@@ -81,7 +73,7 @@ test "two who heard different amounts from a leaver drop them at the higher fram
 }
 
 test "inputs that come after my notice confirm nothing, and from the drop frame on do nothing" {
-  var session = having_heard(10)
+  var session = idle_match_of_three(10)
   _ = play_until_waiting(edit session)
   expect session.give_notice(0, 2) == from_0
   hold(edit session, 2, 0, 10, 13)
@@ -94,7 +86,7 @@ test "inputs that come after my notice confirm nothing, and from the drop frame 
   settled = session.settle()
   expect settled.frames_confirmed == 20 and settled.events == [started, kept]
 
-  var other = having_heard(14)
+  var other = idle_match_of_three(14)
   _ = other.give_notice(1, 2)
   other.add_notice(from_0)
   expect progress(play_until(edit session, 40)) == (40, 40)
@@ -109,12 +101,11 @@ test "inputs that come after my notice confirm nothing, and from the drop frame 
 }
 
 test "a kick that the leaver was guessed to make is canceled" {
-  var session = Session(3, 100), events = List<Event>()
+  var session = Session(3, 100)
   for player in [0, 2] { hold(edit session, player, 0, 0, 39) }
   hold(edit session, 1, button_left | button_kick, 0, 9)
-  for _ in 0..40 { events += session.advance().events }
   kick = Event { frame: 27, effect: :kick(1), status: :tentative }
-  expect events == [kick]
+  expect events_in(advances(edit session, 40)) == [kick]
 
   _ = session.give_notice(0, 1)
   session.add_notice(Notice { giver: 2, leaver: 1, frame: 10 })
@@ -127,18 +118,12 @@ test "a kick that the leaver was guessed to make is canceled" {
 }
 
 test "a team that's empty from the start blocks nothing, even after a kickoff" {
-  var session = Session(3, 0), confirmed = List<(Int, Effect)>()
+  var session = Session(3, 0)
   expect session.give_notice(0, 1).frame == 0
   session.add_notice(Notice { giver: 2, leaver: 1, frame: 0 })
-  hold(edit session, 0, button_right | button_kick, 0, 259)
+  hold(edit session, 0, charge, 0, 259)
   hold(edit session, 2, 0, 0, 259)
-  for _ in 0..260 {
-    for event in session.advance().events {
-      if event.status is :confirmed { confirmed.push((event.frame, event.effect)) }
-    }
-  }
-
-  expect confirmed == [
+  expect confirmed_in(advances(edit session, 260)) == [
     (0, :departure(1)),
     (27, :kick(0)),
     (94, :goal(:left)),
@@ -185,7 +170,7 @@ test "a wait names the leaver along with anyone who's later" {
 }
 
 test "a drop in the far future leaves the present as it is" {
-  var session = having_heard(10)
+  var session = idle_match_of_three(10)
   _ = session.give_notice(0, 2)
   session.add_notice(Notice { ..from_1, frame: 1 << 56 })
   hold(edit session, 2, 0, 10, 19)

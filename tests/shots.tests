@@ -8,7 +8,7 @@ import /world { PlayerCount, Seat, World }
 // A player holds some buttons from the first frame to the last, including both.
 data Hold { player: Seat, buttons: Buttons, first: Size, last: Size }
 
-fn hold(player: Seat, buttons: Buttons, first: Size, last: Size) -> Hold {
+fn Hold.new(player: Seat, buttons: Buttons, first: Size, last: Size) -> Hold {
   Hold { player, buttons, first, last }
 }
 
@@ -33,13 +33,13 @@ fn play(player_count: PlayerCount, holds: [Hold]) -> List<World> {
 
 test "a shot that goes in off the side wall lies inside the post until the kickoff" {
   worlds = play(3, [
-    hold(0, button_up, 0, 3),
-    hold(0, button_right, 4, 29),
-    hold(1, button_up, 0, 39),
-    hold(2, button_up, 0, 5),
-    hold(2, button_right, 6, 93),
-    hold(0, button_kick, 120, 120),
-    hold(2, button_kick, 120, 120),
+    Hold(0, button_up, 0, 3),
+    Hold(0, button_right, 4, 29),
+    Hold(1, button_up, 0, 39),
+    Hold(2, button_up, 0, 5),
+    Hold(2, button_right, 6, 93),
+    Hold(0, button_kick, 120, 120),
+    Hold(2, button_kick, 120, 120),
   ])
 
   expect worlds[140].latest.bounce and worlds[158].latest.goal == :left
@@ -49,10 +49,10 @@ test "a shot that goes in off the side wall lies inside the post until the kicko
 
 test "a shot that's drifting toward the post lies level with where it ended" {
   worlds = play(2, [
-    hold(0, button_up, 0, 1),
-    hold(0, button_right, 2, 26),
-    hold(0, button_kick, 60, 60),
-    hold(1, button_up, 0, 39),
+    Hold(0, button_up, 0, 1),
+    Hold(0, button_right, 2, 26),
+    Hold(0, button_kick, 60, 60),
+    Hold(1, button_up, 0, 39),
   ])
 
   expect (worlds[60].ball.x, worlds[60].ball.y) == (390, 86)
@@ -62,12 +62,12 @@ test "a shot that's drifting toward the post lies level with where it ended" {
 // Players 0 and 2 kick together in frame 120, and player 1 tries to block.
 fn expect_hard_shot_blocked(defense: [Hold]) {
   attack: List<Hold> = [
-    hold(0, button_up, 0, 5),
-    hold(0, button_right, 6, 32),
-    hold(2, button_up, 0, 5),
-    hold(2, button_right, 6, 90),
-    hold(0, button_kick, 120, 120),
-    hold(2, button_kick, 120, 120),
+    Hold(0, button_up, 0, 5),
+    Hold(0, button_right, 6, 32),
+    Hold(2, button_up, 0, 5),
+    Hold(2, button_right, 6, 90),
+    Hold(0, button_kick, 120, 120),
+    Hold(2, button_kick, 120, 120),
   ]
 
   worlds = play(3, attack + defense)
@@ -87,20 +87,20 @@ fn is_in_defender(now: World) -> Bool {
 
 test "a hard shot comes back off a player who runs at it" {
   expect_hard_shot_blocked([
-    hold(1, button_down, 0, 20),
-    hold(1, button_left, 21, 31),
-    hold(1, button_up | button_left, 110, 129),
+    Hold(1, button_down, 0, 20),
+    Hold(1, button_left, 21, 31),
+    Hold(1, button_up | button_left, 110, 129),
   ])
 }
 
 test "a hard shot comes back off a player who stands still" {
-  expect_hard_shot_blocked([hold(1, button_down, 0, 13), hold(1, button_left, 14, 31)])
+  expect_hard_shot_blocked([Hold(1, button_down, 0, 13), Hold(1, button_left, 14, 31)])
 }
 
 test "a hard shot comes back off a player who holds kick" {
   expect_hard_shot_blocked([
-    hold(1, button_down, 0, 14),
-    hold(1, button_left, 15, 30),
-    hold(1, button_kick, 100, 129),
+    Hold(1, button_down, 0, 14),
+    Hold(1, button_left, 15, 30),
+    Hold(1, button_kick, 100, 129),
   ])
 }

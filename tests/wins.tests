@@ -3,47 +3,24 @@
 import /checksums { Checksum }
 import /inputs { Input }
 import /events { Event }
-import /pitch { Buttons, button_down, button_kick, button_left, button_right, button_up }
+import /pitch { button_down, button_kick, button_left, button_right, button_up }
 import /rollback { Outcome, Session, Update }
 import /roster { Notice }
-import /world { Effect, Score, Seat, WinningScore }
+import /world { Score, WinningScore }
+import ./helpers {
+  advances, charge, confirmed_in, first_goal, guessed_goal, hold, known_goal, progress,
+}
 
-const charge: Buttons = button_right | button_kick
 const one_nil = Outcome { winner: :left, score: Score { left: 1 }, last_frame: 94 }
 const two_nil = Outcome { winner: :left, score: Score { left: 2 }, last_frame: 249 }
-const goal = Event { frame: 94, effect: :goal(:left), status: :tentative }
-
-// Has a player hold some buttons in the frames from `first` to `last`.
-fn hold(edit session: Session, player: Seat, buttons: Buttons, first: Size, last: Size) {
-  for frame in first..=last { session.add_input(Input { frame, player, buttons }) }
-}
-
-// Player 0 charges at the goal for 300 frames, and player 1 runs out of the way.
-fn open_goal(take session: Session) -> Session {
-  hold(edit session, 0, charge, 0, 299)
-  hold(edit session, 1, button_up, 0, 299)
-  session
-}
-
-fn advances(edit session: Session, ticks: Size) -> List<Update> {
-  var updates = List<Update>()
-  for _ in 0..ticks { updates.push(session.advance()) }
-  updates
-}
-
-fn confirmed(updates: [Update]) -> List<(Int, Effect)> {
-  events = updates.flat_map(update => update.events)
-  events.filter(event => event.status is :confirmed).map(event => (event.frame, event.effect))
-}
-
-fn progress(update: Update) -> (Size, Size) { (update.frames_played, update.frames_confirmed) }
 
 test "the winning goal ends the match, and nothing follows it" {
-  var session = open_goal(Session.with_winning_score(2, 0, 1)), endless = open_goal(Session(2, 0))
+  var session = known_goal(Session.with_winning_score(2, 0, 1)), endless = known_goal(Session(2, 0))
   expect advances(edit session, 94) == advances(edit endless, 94)
 
   last = session.advance()
-  expect last.events == [goal, Event { ..goal, status: :confirmed }] and last.outcome == one_nil
+  expect last.events == [first_goal, Event { ..first_goal, status: :confirmed }]
+    and last.outcome == one_nil
   expect last.checksum == Checksum { frame: 94, value: 14975544139407024971 }
   expect progress(last) == (95, 95) and last.waiting_for.is_empty()
   expect endless.advance() == Update { ..last, outcome: none }
@@ -53,15 +30,15 @@ test "the winning goal ends the match, and nothing follows it" {
 }
 
 test "play goes on after a goal that doesn't win" {
-  var session = open_goal(Session.with_winning_score(2, 0, 2))
+  var session = known_goal(Session.with_winning_score(2, 0, 2))
   updates = advances(edit session, 300)
-  expect confirmed(updates)
+  expect confirmed_in(updates)
     == [(27, :kick(0)), (94, :goal(:left)), (154, :kickoff), (182, :kick(0)), (249, :goal(:left))]
   expect updates[248].outcome is none and updates[249].outcome == two_nil
 }
 
 test "a match that nobody has won waits for more inputs" {
-  var session = open_goal(each(Session.with_winning_score(2, 0, 3), Session(2, 0)))
+  var session = known_goal(each(Session.with_winning_score(2, 0, 3), Session(2, 0)))
   last = advances(edit session, 300)[299]
   expect progress(last) == (300, 300) and last.world.score == Score { left: 2 }
   expect last.outcome is none and session.advance().waiting_for == [0, 1]
@@ -77,7 +54,7 @@ test "a lead of one is enough" {
   hold(edit session, 0, button_up, 155, 309)
   hold(edit session, 1, button_left | button_kick, 155, 309)
   updates = advances(edit session, 500)
-  expect confirmed(updates).filter(((_, effect)) => effect is :goal(_))
+  expect confirmed_in(updates).filter(((_, effect)) => effect is :goal(_))
     == [(94, :goal(:left)), (249, :goal(:right)), (404, :goal(:left))]
   expect updates[499].outcome
     == Outcome { winner: :left, score: Score { left: 2, right: 1 }, last_frame: 404 }
@@ -92,7 +69,7 @@ test "an own goal can win" {
   hold(edit session, 0, 0, 110, 129)
   hold(edit session, 0, button_left | button_kick, 130, 299)
   updates = advances(edit session, 300)
-  expect confirmed(updates).filter(((_, effect)) => effect is :kick(_)) == [(160, :kick(0))]
+  expect confirmed_in(updates).filter(((_, effect)) => effect is :kick(_)) == [(160, :kick(0))]
   expect updates[299].outcome
     == Outcome { winner: :right, score: Score { right: 1 }, last_frame: 227 }
 }
@@ -113,7 +90,7 @@ test "a winning score is from 1 to 99" {
 }
 
 test "inputs are still accepted or refused once the match is over" {
-  var session = open_goal(Session.with_winning_score(2, 0, 1))
+  var session = known_goal(Session.with_winning_score(2, 0, 1))
   before = advances(edit session, 96)[95]
   hold(edit session, 1, button_left, 300, 300)
   expect session.input(300, 1) == Input { frame: 300, player: 1, buttons: button_left }
@@ -121,17 +98,10 @@ test "inputs are still accepted or refused once the match is over" {
   expect session.advance() == before
 }
 
-// Player 0 charges at the goal, and player 1 is guessed to be running out of the way.
-fn guessed_goal(take session: Session) -> Session {
-  hold(edit session, 0, charge, 0, 299)
-  hold(edit session, 1, button_up, 0, 0)
-  session
-}
-
 test "a winning goal that's a guess stills the world, but not the clock, and gives no result" {
   var session = guessed_goal(Session.with_winning_score(2, 299, 1))
   updates = advances(edit session, 300)
-  expect updates[94].events == [goal] and updates[94].outcome is none
+  expect updates[94].events == [first_goal] and updates[94].outcome is none
   for frame in 95..300 {
     expect updates[frame] == Update { ..updates[94], events: [], frames_played: frame + 1 }
   }
@@ -148,7 +118,7 @@ test "the result comes with the winning goal's confirmation, and needs no later 
 
   hold(edit session, 1, button_up, 94, each(94, 299))
   last = if each(true, false) { session.advance() } else { session.settle() }
-  expect last.events == [Event { ..goal, status: :confirmed }] and last.outcome == one_nil
+  expect last.events == [Event { ..first_goal, status: :confirmed }] and last.outcome == one_nil
   expect last.checksum == Checksum { frame: 94, value: 14975544139407024971 }
   expect last.world == guessed.world and session.confirmed_world() == guessed.world
   expect progress(last) == (played, 95) and last.waiting_for.is_empty()
@@ -163,7 +133,8 @@ test "a winning goal that was really blocked leaves no trace" {
   hold(edit session, 1, 0, 1, 119)
   hold(edit endless, 1, 0, 1, 119)
   update = session.advance()
-  expect update.events.has(Event { ..goal, status: :canceled }) and update == endless.advance()
+  expect update.events.has(Event { ..first_goal, status: :canceled })
+    and update == endless.advance()
 }
 
 test "a replay can find a winning goal that was missed, and cancels what followed it" {
@@ -175,20 +146,20 @@ test "a replay can find a winning goal that was missed, and cancels what followe
   hold(edit session, 1, button_up, 2, 299)
   last = session.advance()
   expect last.events.has(Event { frame: 98, effect: :bounce, status: :canceled })
-  expect confirmed([last]) == [(27, :kick(0)), (94, :goal(:left))]
+  expect confirmed_in([last]) == [(27, :kick(0)), (94, :goal(:left))]
   expect last.outcome == one_nil and progress(last) == (120, 95)
 }
 
 // Returns a first to 1 that has played 120 frames, and has player 2's inputs for `heard` of them.
-fn having_heard(heard: Size) -> Session {
-  var session = open_goal(Session.with_winning_score(3, 200, 1))
+fn first_to_1_of_three(heard: Size) -> Session {
+  var session = known_goal(Session.with_winning_score(3, 200, 1))
   hold(edit session, 2, 0, 0, heard - 1)
   _ = advances(edit session, 120)
   session
 }
 
 test "a notice holds back the result until it's agreed" {
-  var session = having_heard(94)
+  var session = first_to_1_of_three(94)
   _ = session.give_notice(0, 2)
   hold(edit session, 2, 0, 94, 119)
   expect session.settle().outcome is none
@@ -200,7 +171,7 @@ test "a notice holds back the result until it's agreed" {
 }
 
 test "inputs and drops for frames after the last one change no update" {
-  var session = having_heard(94)
+  var session = first_to_1_of_three(94)
   hold(edit session, 2, 0, 94, 94)
   before = Update { ..session.advance(), events: [] }
   expect before.outcome == one_nil and progress(before) == (120, 95)
@@ -214,14 +185,14 @@ test "inputs and drops for frames after the last one change no update" {
 }
 
 test "a drop in the last frame comes too late once the match is over" {
-  var session = having_heard(95)
+  var session = first_to_1_of_three(95)
   session.add_notice(Notice { giver: 0, leaver: 2, frame: 94 })
   expect session.add_notice(Notice { giver: 1, leaver: 2, frame: 94 }) fails :too_late(_)
   expect session.settle().outcome == one_nil
 }
 
 test "a checksum from past the last frame disagrees, once the match is over" {
-  var session = open_goal(Session.with_winning_score(2, 0, 1)), endless = open_goal(Session(2, 0))
+  var session = known_goal(Session.with_winning_score(2, 0, 1)), endless = known_goal(Session(2, 0))
   _ = advances(edit endless, 96)
   last = endless.checksum(94) else panic("it's confirmed")
   later = endless.checksum(95) else panic("it's confirmed")
