@@ -173,6 +173,60 @@ fn arrivals(edit rng: random.Rng, inputs: [Input], spread: Int) -> List<(Int, In
   timed.sorted_by(((tick, _)) => -tick)
 }
 
+// A session, the model that checks it, and what's on its way to them.
+type Client {
+  session: Session,
+  model: Model,
+  inputs: List<(Int, Input)>,
+  notices: List<(Int, Notice)> = [],
+  // The checksum of each frame, as it was when the frame was confirmed.
+  checksums: List<Checksum?> = [],
+}
+
+fn Client.new(take model: Model, take inputs: List<(Int, Input)>) -> Client {
+  Client { session: model.new_session(), model, inputs }
+}
+
+fn Client.add_input(edit self, input: Input) {
+  @session.add_input(input)
+  @model.known[input.frame][input.player] = input.buttons
+}
+
+fn Client.give_notice(edit self, giver: Seat, leaver: Seat) -> Notice {
+  notice = @session.give_notice(giver, leaver)
+  expect @model.known.find_where(row => row[leaver] is none) == notice.frame
+  @model.pending = notice
+  @model.hear(notice)
+  notice
+}
+
+// Delivers what's due, checks the update that follows, and adds what was reported to `seen`.
+fn Client.tick(edit self, tick: Int, edit seen: List<Event>) {
+  while @inputs.last() is some((at, input)) and at <= tick {
+    @add_input(input)
+    _ = @inputs.pop()
+  }
+
+  for (_, notice) in @notices.filter(((at, _)) => at == tick) {
+    @session.add_notice(notice)
+    @model.hear(notice)
+  }
+
+  advances = @model.played < match_frames and tick % 7 != 0
+  update = if advances { @session.advance() } else { @session.settle() }
+  @model.check(update, advances)
+  for seat in 0..4 { expect @session.drop_frame(seat) == @model.drops[seat] }
+  for seat in 0..@model.player_count {
+    expect @model.known.find_where(row => row[seat] is none) == @session.first_missing(seat)
+  }
+
+  for frame in @checksums.size..update.frames_confirmed {
+    @checksums.push(@session.checksum(frame))
+  }
+
+  seen += update.events
+}
+
 // Plays a match to its end, checking each update, and adds what was reported to `seen`.
 fn play_out(
   take due: List<(Int, Input)>,
@@ -181,26 +235,14 @@ fn play_out(
   edit seen: List<Event>,
   winning_score: WinningScore? = none,
 ) -> Session {
-  var model = Model { player_count, limit, winning_score }, session = model.new_session(), tick = 0
-  while not due.is_empty() or (model.played < match_frames and model.outcome is none) {
-    while due.last() is some((at, input)) and at <= tick {
-      session.add_input(input)
-      model.known[input.frame][input.player] = input.buttons
-      _ = due.pop()
-    }
-
-    advances = model.played < match_frames and tick % 7 != 0
-    update = if advances { session.advance() } else { session.settle() }
-    model.check(update, advances)
-    for seat in 0..player_count {
-      expect model.known.find_where(row => row[seat] is none) == session.first_missing(seat)
-    }
-
-    seen += update.events
+  var client = Client(Model { player_count, limit, winning_score }, due), tick = 0
+  while not client.inputs.is_empty()
+      or (client.model.played < match_frames and client.model.outcome is none) {
+    client.tick(tick, edit seen)
     tick += 1
   }
 
-  session
+  client.session
 }
 
 test "clients agree with the model and each other, whatever order their inputs arrive in" {
@@ -246,59 +288,13 @@ test "clients end a match as the model does, and until then agree with one that 
   expect seen.any(event => event.effect is :goal(_) and event.status is :canceled)
 }
 
-// The client of a player who stays, and what's on its way to it.
-type Stayer {
-  seat: Seat,
-  session: Session,
-  model: Model,
-  inputs: List<(Int, Input)>,
-  notices: List<(Int, Notice)> = [],
-  // The checksum of each frame, as it was when the frame was confirmed.
-  checksums: List<Checksum?> = [],
-}
-
-fn Stayer.add_input(edit self, input: Input) {
-  @session.add_input(input)
-  @model.known[input.frame][input.player] = input.buttons
-}
-
-fn Stayer.give_notice(edit self, leaver: Seat) -> Notice {
-  notice = @session.give_notice(@seat, leaver)
-  expect @model.known.find_where(row => row[leaver] is none) == notice.frame
-  @model.pending = notice
-  @model.hear(notice)
-  notice
-}
-
-fn Stayer.tick(edit self, tick: Int, edit seen: List<Event>) {
-  while @inputs.last() is some((at, input)) and at <= tick {
-    @add_input(input)
-    _ = @inputs.pop()
-  }
-
-  for (_, notice) in @notices.filter(((at, _)) => at == tick) {
-    @session.add_notice(notice)
-    @model.hear(notice)
-  }
-
-  advances = @model.played < match_frames and tick % 7 != 0
-  update = if advances { @session.advance() } else { @session.settle() }
-  @model.check(update, advances)
-  for seat in 0..4 { expect @session.drop_frame(seat) == @model.drops[seat] }
-  for frame in @checksums.size..update.frames_confirmed {
-    @checksums.push(@session.checksum(frame))
-  }
-
-  seen += update.events
-}
-
 // A match that's won goes on taking notices, until its leavers have been dropped.
-fn Stayer.has_finished(self, leavers: [Seat]) -> Bool {
+fn Client.has_finished(self, leavers: [Seat]) -> Bool {
   @checksums.size == match_frames
     or (@model.outcome is not none and leavers.all(leaver => @model.drops[leaver] is not none))
 }
 
-fn send(edit rng: random.Rng, notice: Notice, tick: Int, edit stayers: List<Stayer>) {
+fn send(edit rng: random.Rng, notice: Notice, tick: Int, edit stayers: List<Client>) {
   for edit stayer in stayers {
     for _ in 0..=rng.below(2) { stayer.notices.push((tick + 1 + rng.below(60), notice)) }
   }
@@ -312,23 +308,18 @@ fn play_with_drops(
   leavers: [Seat],
   edit seen: List<Event>,
   winning_score: WinningScore? = none,
-) -> List<Stayer> {
+) -> List<Client> {
   inputs = lively_match(edit rng, player_count)
   quits_at = [20 + rng.below(150), 20 + rng.below(150)]
-  var stayers = List<Stayer>()
-  for seat in seats.filter(one => one < player_count and not leavers.has(one)) {
+  staying_seats = seats.filter(seat => seat < player_count and not leavers.has(seat))
+  var stayers = List<Client>()
+  for _ in staying_seats {
     limit = [0, 1, 8, 60][rng.below(4)]
     heard_to = [quits_at[0] + rng.below(40), quits_at[1] + rng.below(40)]
     sent = inputs.filter(
       input => not (leavers.find(input.player) is some(turn) and input.frame >= heard_to[turn])
     )
-    model = Model { player_count, limit, winning_score }
-    stayers.push(Stayer {
-      seat,
-      session: model.new_session(),
-      model,
-      inputs: arrivals(edit rng, sent, 40),
-    })
+    stayers.push(Client(Model { player_count, limit, winning_score }, arrivals(edit rng, sent, 40)))
   }
 
   // The second leaver's notice counts in the first drop, and the first's counts for nothing.
@@ -348,13 +339,13 @@ fn play_with_drops(
   }
 
   for tick in 0..2_000 {
-    for at in 0..stayers.size {
+    for at, seat in staying_seats {
       turn = stayers[at].model.drops.count(drop => drop is not none)
       if leavers.get(turn) is some(leaver)
           and stayers[at].model.pending is none
           and tick > quits_at[turn]
           and rng.below(20) == 0 {
-        notice = stayers[at].give_notice(leaver)
+        notice = stayers[at].give_notice(seat, leaver)
         send(edit rng, notice, tick, edit stayers)
       }
 
