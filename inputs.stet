@@ -183,7 +183,8 @@ pub spec fn InputLog.fresh_notice(self, giver: Seat, leaver: Seat) -> Notice {
 fn count_complete(runs: Runs, roster: Roster) -> Size {
   claim is_first_held_up(runs, roster, result)
 
-  var count: Size = 1 << 56
+  // At least two players stay, and each holds up some frame, so the loop always finds one.
+  var count = Size.largest()
   for seat in 0..max_players {
     if first_held_up_by(runs, roster, seat) is some(frame) { count = min(count, frame) }
   }
