@@ -12,6 +12,11 @@ use network::{Conditions, Network};
 
 pub type Result<T> = std::result::Result<T, Box<dyn std::error::Error>>;
 
+/// Has `cargo test` run the README's examples.
+#[cfg(doctest)]
+#[doc = include_str!("../../../README.md")]
+struct Readme;
+
 pub struct Match {
     pub clients: Vec<Client>,
     pub network: Network,
